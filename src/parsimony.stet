@@ -1,0 +1,151 @@
+// The fewest changes of one trait that a tree requires, by Sankoff's method.
+import ./trees { Tree }
+
+// What a fossil shows of one trait. `missing` means that the part wasn't preserved.
+pub type Mark = present | absent | missing
+
+// One possible past for a trait: whether the creature at each tip and each fork had it.
+pub type History = tip(Bool) | fork(Bool, History, History)
+
+pub spec fn starts_with_trait(history: History) -> Bool {
+  match history {
+    :tip(has) => has
+    :fork(has, _, _) => has
+  }
+}
+
+// A missing trait contradicts nothing.
+pub spec fn contradicts(marks: [Mark], fossil: Int, has: Bool) -> Bool {
+  marks.get(fossil) == some(if has { Mark.absent } else { Mark.present })
+}
+
+// The history has the tree's shape and contradicts no fossil.
+pub spec fn explains(history: History, tree: Tree, marks: [Mark]) -> Bool {
+  match tree {
+    :tip(fossil) => history is :tip(has) and not contradicts(marks, fossil, has)
+    :fork(left, right) => history is :fork(_, left_past, right_past)
+      and explains(left_past, left, marks)
+      and explains(right_past, right, marks)
+  }
+}
+
+// How many creatures differ from their parent, if the first one's parent had `inherited`.
+pub spec fn changes_below(history: History, inherited: Bool) -> Int {
+  claim result >= 0
+
+  own = if starts_with_trait(history) == inherited { 0 } else { 1 }
+  match history {
+    :tip(_) => own
+    :fork(has, left, right) => own + changes_below(left, has) + changes_below(right, has)
+  }
+}
+
+// The root has no parent, so whatever it has is free.
+pub spec fn change_count(history: History) -> Int {
+  changes_below(history, starts_with_trait(history))
+}
+
+// The fewest changes on a limb and its stem, if its parent had `inherited`.
+spec fn least_below(tree: Tree, marks: [Mark], inherited: Bool) -> Int {
+  claim result >= 0
+  claim every past: History {
+    if explains(past, tree, marks) { result <= changes_below(past, inherited) }
+  }
+
+  match tree {
+    :tip(fossil) => if contradicts(marks, fossil, inherited) { 1 } else { 0 }
+    :fork(left, right) => min(
+      least_below(left, marks, inherited) + least_below(right, marks, inherited),
+      1 + least_below(left, marks, not inherited) + least_below(right, marks, not inherited),
+    )
+  }
+}
+
+data Costs { from_absent: Int, from_present: Int }
+
+fn Costs.from(self, inherited: Bool) -> Int {
+  if inherited { @from_present } else { @from_absent }
+}
+
+fn costs(tree: Tree, marks: [Mark]) -> Costs {
+  claim result.from_absent == least_below(tree, marks, false)
+  claim result.from_present == least_below(tree, marks, true)
+
+  match tree {
+    :tip(fossil) => match marks[fossil] {
+      :present => Costs { from_absent: 1, from_present: 0 }
+      :absent => Costs { from_absent: 0, from_present: 1 }
+      :missing => Costs { from_absent: 0, from_present: 0 }
+    }
+    :fork(left, right) => {
+      a = costs(left, marks)
+      b = costs(right, marks)
+      lacking = a.from_absent + b.from_absent
+      having = a.from_present + b.from_present
+      Costs { from_absent: min(lacking, having + 1), from_present: min(having, lacking + 1) }
+    }
+  }
+}
+
+// On a tie a creature keeps what it inherited, so each change comes as late as it can.
+fn cheapest_below(tree: Tree, marks: [Mark], inherited: Bool) -> History {
+  claim explains(result, tree, marks)
+  claim changes_below(result, inherited) == least_below(tree, marks, inherited)
+
+  match tree {
+    :tip(fossil) => match marks[fossil] {
+      :present => :tip(true)
+      :absent => :tip(false)
+      :missing => :tip(inherited)
+    }
+    :fork(left, right) => {
+      a = costs(left, marks)
+      b = costs(right, marks)
+      keeping = a.from(inherited) + b.from(inherited)
+      switching = 1 + a.from(not inherited) + b.from(not inherited)
+      has = if keeping <= switching { inherited } else { not inherited }
+      :fork(has, cheapest_below(left, marks, has), cheapest_below(right, marks, has))
+    }
+  }
+}
+
+// On a tie the root lacks the trait, so that the story is one of gains.
+pub fn cheapest_history(tree: Tree, marks: [Mark]) -> History {
+  claim explains(result, tree, marks)
+  claim change_count(result) == fewest_changes(tree, marks)
+
+  whole = costs(tree, marks)
+  cheapest_below(tree, marks, whole.from_present < whole.from_absent)
+}
+
+// No history needs fewer changes than this, and `cheapest_history` needs just this many.
+pub fn fewest_changes(tree: Tree, marks: [Mark]) -> Int {
+  claim every past: History {
+    if explains(past, tree, marks) { result <= change_count(past) }
+  }
+
+  claim result == min(least_below(tree, marks, false), least_below(tree, marks, true))
+
+  whole = costs(tree, marks)
+  min(whole.from_absent, whole.from_present)
+}
+
+// If no fossil is seen to lack a trait, it costs nothing, however many fossils it's missing from.
+pub proof fn missing_is_not_absent(tree: Tree, marks: [Mark]) {
+  require not marks.has(:absent)
+
+  claim if fewest_changes(tree, marks) returns count { count == 0 }
+
+  everyone_may_have_it(tree, marks)
+}
+
+proof fn everyone_may_have_it(tree: Tree, marks: [Mark]) {
+  require not marks.has(:absent)
+
+  claim least_below(tree, marks, true) == 0
+
+  if tree is :fork(left, right) {
+    everyone_may_have_it(left, marks)
+    everyone_may_have_it(right, marks)
+  }
+}
