@@ -7,8 +7,8 @@ pub type Mark = present | absent | missing
 // One possible past for a trait: whether the creature at each tip and each fork had it.
 pub type History = tip(Bool) | fork(Bool, History, History)
 
-pub spec fn starts_with_trait(history: History) -> Bool {
-  match history {
+pub fn History.has_trait(self) -> Bool {
+  match self {
     :tip(has) => has
     :fork(has, _, _) => has
   }
@@ -33,7 +33,7 @@ pub spec fn explains(history: History, tree: Tree, marks: [Mark]) -> Bool {
 pub spec fn changes_below(history: History, inherited: Bool) -> Int {
   claim result >= 0
 
-  own = if starts_with_trait(history) == inherited { 0 } else { 1 }
+  own = if history.has_trait() == inherited { 0 } else { 1 }
   match history {
     :tip(_) => own
     :fork(has, left, right) => own + changes_below(left, has) + changes_below(right, has)
@@ -41,9 +41,7 @@ pub spec fn changes_below(history: History, inherited: Bool) -> Int {
 }
 
 // The root has no parent, so whatever it has is free.
-pub spec fn change_count(history: History) -> Int {
-  changes_below(history, starts_with_trait(history))
-}
+pub spec fn change_count(history: History) -> Int { changes_below(history, history.has_trait()) }
 
 // The fewest changes on a limb and its stem, if its parent had `inherited`.
 spec fn least_below(tree: Tree, marks: [Mark], inherited: Bool) -> Int {
@@ -128,6 +126,27 @@ pub fn fewest_changes(tree: Tree, marks: [Mark]) -> Int {
 
   whole = costs(tree, marks)
   min(whole.from_absent, whole.from_present)
+}
+
+// The trait is gained or lost on the stem that leads to `limb`.
+pub data Change { limb: Tree, is_gain: Bool }
+
+fn changes_along(tree: Tree, history: History, inherited: Bool) -> List<Change> {
+  claim result.size == changes_below(history, inherited)
+
+  has = history.has_trait()
+  own: List<Change> = if has == inherited { [] } else { [Change { limb: tree, is_gain: has }] }
+  :fork(_, left_past, right_past) = history else return own
+  :fork(left, right) = tree else panic("a history has its tree's shape")
+  own + changes_along(left, left_past, has) + changes_along(right, right_past, has)
+}
+
+// Where the changes of the cheapest history happen, with each ancestor before its descendants.
+pub fn changes(tree: Tree, marks: [Mark]) -> List<Change> {
+  claim result.size == fewest_changes(tree, marks)
+
+  history = cheapest_history(tree, marks)
+  changes_along(tree, history, history.has_trait())
 }
 
 // If no fossil is seen to lack a trait, it costs nothing, however many fossils it's missing from.

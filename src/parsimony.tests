@@ -49,3 +49,32 @@ test "the count matches a search of every history" (shape: Shape, marks: [Mark; 
   tree = tree_of(shape, 5)
   expect fewest_changes(tree, marks) == fewest_by_trying_all(tree, marks)
 }
+
+test "each change is placed on its limb" {
+  expect changes(pairs, [:absent, :absent, :present, :present])
+    == [Change { limb: :fork(:tip(2), :tip(3)), is_gain: true }]
+  expect changes(pairs, [:present, :present, :present, :absent])
+    == [Change { limb: :tip(3), is_gain: false }]
+}
+
+test "replaying the changes from the root gives what each fossil shows" (
+  shape: Shape,
+  marks: [Mark; 12],
+) {
+  tree = tree_of(shape, 12)
+  found = changes(tree, marks)
+  for fossil, mark in marks {
+    var has = cheapest_history(tree, marks).has_trait()
+    for change in found {
+      if not change.limb.holds(:tip(fossil)) { continue }
+      expect change.is_gain != has
+      has = change.is_gain
+    }
+
+    match mark {
+      :present => expect has
+      :absent => expect not has
+      :missing => expect not found.any(change => change.limb == :tip(fossil))
+    }
+  }
+}
