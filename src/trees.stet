@@ -46,3 +46,34 @@ pub fn Tree.limbs(self) -> List<Tree> {
 pub fn Tree.holds(self, limb: Tree) -> Bool {
   self == limb or (self is :fork(left, right) and (left.holds(limb) or right.holds(limb)))
 }
+
+// What's left when the limb is cut off, which is none if the limb is the whole tree.
+pub fn Tree.without(self, limb: Tree) -> Tree? {
+  claim every fossil: Int {
+    appearances(self, fossil) - appearances(limb, fossil)
+      == if result is some(rest) { appearances(rest, fossil) } else { 0 }
+  }
+
+  if self == limb { return none }
+  :fork(left, right) = self else panic("the tree holds the limb")
+  if left.holds(limb) {
+    if left.without(limb) is some(rest) { joined(rest, right) } else { right }
+  } else {
+    if right.without(limb) is some(rest) { joined(left, rest) } else { left }
+  }
+}
+
+// Adds a fork above `sister`, with the new limb on its other side.
+pub fn Tree.with_graft(self, take limb: Tree, sister: Tree) -> Tree {
+  claim every fossil: Int {
+    appearances(result, fossil) == appearances(self, fossil) + appearances(old limb, fossil)
+  }
+
+  if self == sister { return joined(self, limb) }
+  :fork(left, right) = self else panic("the tree holds the sister")
+  if left.holds(sister) {
+    joined(left.with_graft(limb, sister), right)
+  } else {
+    joined(left, right.with_graft(limb, sister))
+  }
+}

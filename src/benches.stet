@@ -1,0 +1,109 @@
+// The workbench, where the fossils lie in one or more separate trees. Each move returns a new
+// Bench, so a refused move changes nothing.
+import ./trees { Tree, appearances }
+
+pub type Bench { pub readonly fossil_count: Int, pub readonly pieces: List<Tree> }
+  // Every fossil appears once, and nothing else appears.
+  claim every fossil: Int {
+    appearances_in(@pieces, fossil) == if 0 <= fossil < @fossil_count { 1 } else { 0 }
+  }
+
+pub spec fn appearances_in(pieces: [Tree], fossil: Int) -> Int {
+  pieces.sum(piece => appearances(piece, fossil))
+}
+
+pub type Refusal = already_joined | already_loose | already_there | onto_itself
+
+// Each fossil starts out by itself.
+pub fn Bench.new(fossil_count: Size) -> Bench {
+  claim result.fossil_count == fossil_count
+
+  var pieces = List<Tree>()
+  for next in 0..fossil_count {
+    invariant every fossil: Int {
+      appearances_in(pieces, fossil) == if 0 <= fossil < next { 1 } else { 0 }
+    }
+
+    pieces.push(:tip(next))
+  }
+
+  Bench { fossil_count, pieces }
+}
+
+// The family tree, once all of the fossils are in one.
+pub fn Bench.whole_tree(self) -> Tree? {
+  claim (result is not none) == (@pieces.size == 1)
+  claim if result is some(tree) {
+    every fossil: Int {
+      appearances(tree, fossil) == if 0 <= fossil < @fossil_count { 1 } else { 0 }
+    }
+  }
+
+  if @pieces.size == 1 { @pieces[0] } else { none }
+}
+
+pub fn Bench.limbs(self) -> List<Tree> { @pieces.flat_map(piece => piece.limbs()) }
+
+fn position_of(pieces: [Tree], limb: Tree) -> Int {
+  pieces.find_where(piece => piece.holds(limb)) else panic("the limb is on the bench")
+}
+
+// Keeps the pieces in order of age, so that two benches with the same trees are equal.
+fn add_piece(edit pieces: List<Tree>, piece: Tree) {
+  claim every fossil: Int {
+    appearances_in(pieces, fossil)
+      == appearances_in(old pieces, fossil) + appearances(piece, fossil)
+  }
+
+  pieces.insert(pieces.count(other => other.oldest_fossil() < piece.oldest_fossil()), piece)
+}
+
+fn remove_limb(edit pieces: List<Tree>, limb: Tree) {
+  claim every fossil: Int {
+    appearances_in(pieces, fossil) == appearances_in(old pieces, fossil) - appearances(limb, fossil)
+  }
+
+  piece = pieces.remove(position_of(pieces, limb))
+  if piece.without(limb) is some(rest) { add_piece(edit pieces, rest) }
+}
+
+// Gives the two trees that hold these limbs a common ancestor.
+pub fn Bench.join(self, a: Tree, b: Tree) -> Bench {
+  claim if succeeds { result.fossil_count == @fossil_count }
+
+  first = @pieces[position_of(@pieces, a)]
+  if first.holds(b) { fail Refusal.already_joined }
+  @regraft(@pieces[position_of(@pieces, b)], first)
+}
+
+// Cuts the limb off, and leaves it on the bench as a tree of its own.
+pub fn Bench.cut(self, limb: Tree) -> Bench {
+  claim if succeeds { result.fossil_count == @fossil_count }
+
+  if @pieces.has(limb) { fail Refusal.already_loose }
+  var pieces = copy @pieces
+  remove_limb(edit pieces, limb)
+  add_piece(edit pieces, limb)
+  Bench { fossil_count: @fossil_count, pieces }
+}
+
+// Cuts the limb off, and grafts it back as the closest relative of `target`.
+pub fn Bench.regraft(self, limb: Tree, target: Tree) -> Bench {
+  claim if succeeds { result.fossil_count == @fossil_count }
+
+  if limb.holds(target) { fail Refusal.onto_itself }
+
+  // If the limb is a part of the target, it goes beside what's left of that.
+  sister = if target.holds(limb) {
+    target.without(limb) else panic("the target is more than the limb")
+  } else {
+    target
+  }
+
+  var pieces = copy @pieces
+  remove_limb(edit pieces, limb)
+  host = pieces.remove(position_of(pieces, sister))
+  add_piece(edit pieces, host.with_graft(limb, sister))
+  if pieces == @pieces { fail Refusal.already_there }
+  Bench { fossil_count: @fossil_count, pieces }
+}

@@ -1,0 +1,77 @@
+fn pair(a: Int, b: Int) -> Tree { :fork(:tip(a), :tip(b)) }
+
+// ((0 1) (2 3))
+fn two_pairs() -> Bench {
+  Bench.new(4).join(:tip(0), :tip(1)).join(:tip(3), :tip(2)).join(:tip(1), :tip(3))
+}
+
+test "joining takes the whole tree that each fossil is in" {
+  expect Bench.new(3).join(:tip(2), :tip(0)).pieces == [pair(0, 2), :tip(1)]
+  expect Bench.new(3).join(:tip(2), :tip(0)).whole_tree() is none
+  expect two_pairs().whole_tree() == some(Tree.fork(pair(0, 1), pair(2, 3)))
+}
+
+test "a limb is regrafted beside a fossil, or beside a limb that it was part of" {
+  expect two_pairs().regraft(:tip(1), :tip(3)).pieces
+    == [:fork(:tip(0), :fork(pair(1, 3), :tip(2)))]
+  expect two_pairs().regraft(:tip(0), two_pairs().pieces[0]).pieces
+    == [:fork(:tip(0), :fork(:tip(1), pair(2, 3)))]
+}
+
+test "a cut limb stays on the bench" {
+  expect two_pairs().cut(pair(2, 3)).pieces == [pair(0, 1), pair(2, 3)]
+  expect two_pairs().cut(:tip(0)).pieces == [:tip(0), :fork(:tip(1), pair(2, 3))]
+}
+
+test "a move that's impossible or would do nothing is refused" {
+  bench = two_pairs()
+  expect bench.join(:tip(0), :tip(3)) fails :already_joined
+  expect Bench.new(2).join(:tip(0), :tip(0)) fails :already_joined
+  expect bench.cut(bench.pieces[0]) fails :already_loose
+  expect bench.regraft(:tip(0), :tip(0)) fails :onto_itself
+  expect bench.regraft(pair(0, 1), :tip(1)) fails :onto_itself
+  expect bench.regraft(:tip(0), :tip(1)) fails :already_there
+  expect bench.regraft(:tip(0), pair(0, 1)) fails :already_there
+}
+
+type Step = join(u8, u8) | regraft(u8, u8) | cut(u8)
+
+// The groups of relatives on the bench, as they'd be if these fossils had never been found.
+fn groups_without(bench: Bench, ignored: [Int]) -> Set<List<Int>> {
+  groups = bench.limbs().map(limb => limb.fossils().filter(f => not ignored.has(f)).sorted())
+  Set.of(groups.filter(group => not group.is_empty()))
+}
+
+test "any moves keep each fossil once, and disturb only the limb that moves" (steps: List<Step>) {
+  var bench = Bench.new(6)
+  for step in steps {
+    limbs = bench.limbs()
+    match step {
+      :join(a, b) => {
+        next = bench.join(limbs[a % limbs.size], limbs[b % limbs.size]) catch _ { continue }
+        expect next.pieces.size == bench.pieces.size - 1
+        expect limbs.all(limb => next.limbs().has(limb))
+        bench = next
+      }
+      :regraft(a, b) => {
+        limb = limbs[a % limbs.size]
+        target = limbs[b % limbs.size]
+        next = bench.regraft(limb, target) catch _ { continue }
+        expect next.limbs().has(limb)
+        expect groups_without(next, limb.fossils()) == groups_without(bench, limb.fossils())
+        expect groups_without(next, [])
+          .has(Set.of(limb.fossils() + target.fossils()).keys().sorted())
+        bench = next
+      }
+      :cut(a) => {
+        limb = limbs[a % limbs.size]
+        next = bench.cut(limb) catch _ { continue }
+        expect next.pieces.has(limb)
+        expect groups_without(next, limb.fossils()) == groups_without(bench, limb.fossils())
+        bench = next
+      }
+    }
+
+    expect bench.pieces.flat_map(piece => piece.fossils()).sorted() == [0, 1, 2, 3, 4, 5]
+  }
+}
