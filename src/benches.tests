@@ -1,4 +1,4 @@
-fn pair(a: Int, b: Int) -> Tree { :fork(:tip(a), :tip(b)) }
+import ./samples { pair }
 
 // ((0 1) (2 3))
 fn two_pairs() -> Bench {

@@ -59,6 +59,11 @@ spec fn least_below(tree: Tree, marks: [Mark], inherited: Bool) -> Int {
   }
 }
 
+// What `fewest_changes` returns, for other modules' claims.
+pub spec fn minimum(tree: Tree, marks: [Mark]) -> Int {
+  min(least_below(tree, marks, false), least_below(tree, marks, true))
+}
+
 data Costs { from_absent: Int, from_present: Int }
 
 fn Costs.from(self, inherited: Bool) -> Int {
@@ -110,7 +115,7 @@ fn cheapest_below(tree: Tree, marks: [Mark], inherited: Bool) -> History {
 // On a tie the root lacks the trait, so that the story is one of gains.
 pub fn cheapest_history(tree: Tree, marks: [Mark]) -> History {
   claim explains(result, tree, marks)
-  claim change_count(result) == fewest_changes(tree, marks)
+  claim change_count(result) == minimum(tree, marks)
 
   whole = costs(tree, marks)
   cheapest_below(tree, marks, whole.from_present < whole.from_absent)
@@ -122,7 +127,7 @@ pub fn fewest_changes(tree: Tree, marks: [Mark]) -> Int {
     if explains(past, tree, marks) { result <= change_count(past) }
   }
 
-  claim result == min(least_below(tree, marks, false), least_below(tree, marks, true))
+  claim result == minimum(tree, marks)
 
   whole = costs(tree, marks)
   min(whole.from_absent, whole.from_present)
@@ -143,7 +148,7 @@ fn changes_along(tree: Tree, history: History, inherited: Bool) -> List<Change> 
 
 // Where the changes of the cheapest history happen, with each ancestor before its descendants.
 pub fn changes(tree: Tree, marks: [Mark]) -> List<Change> {
-  claim result.size == fewest_changes(tree, marks)
+  claim result.size == minimum(tree, marks)
 
   history = cheapest_history(tree, marks)
   changes_along(tree, history, history.has_trait())

@@ -1,5 +1,6 @@
 // Inputs that several modules' tests share.
 import random
+import ./drawers { Column, Drawer, Fossil }
 import ./trees { Tree }
 
 pub type Shape = u16
@@ -14,4 +15,23 @@ pub fn tree_of(shape: Shape, size: Int) -> Tree {
   }
 
   pieces[0]
+}
+
+pub fn pair(a: Int, b: Int) -> Tree { :fork(:tip(a), :tip(b)) }
+
+// Its best trees pair the last two fossils, and need three changes.
+pub fn small_drawer() -> Drawer {
+  Drawer {
+    fossils: [
+      Fossil { name: "Altotitan", age: 220 },
+      Fossil { name: "Brumosaurus", age: 170 },
+      Fossil { name: "Caloraptor", age: 120 },
+      Fossil { name: "Dulcipasser", age: 9 },
+    ],
+    columns: [
+      Column { kind: :feathers, marks: [:absent, :absent, :present, :present] },
+      Column { kind: :small_body, marks: [:absent, :absent, :present, :present] },
+      Column { kind: :beak, marks: [:absent, :absent, :missing, :present] },
+    ],
+  }
 }

@@ -1,0 +1,66 @@
+// A drawer of fossils, and what a player's trees cost for their traits.
+import ./parsimony { Change, Mark, minimum }
+import ./trees { Tree }
+
+// The code heads the trait's column. Traits of birds arise on the line that leads to the sparrow.
+pub table Trait | code: Str | title: Str     | is_of_birds: Bool {
+  feathers      | "fe"      | "feathers"     | true
+  small_body    | "sm"      | "small body"   | true
+  beak          | "be"      | "beak"         | true
+  wishbone      | "wi"      | "wishbone"     | true
+  hollow_bones  | "ho"      | "hollow bones" | true
+  long_arms     | "lo"      | "long arms"    | true
+  short_tail    | "sh"      | "short tail"   | true
+  big_eyes      | "bi"      | "big eyes"     | true
+  perching_toe  | "pe"      | "perching toe" | true
+  keeled_chest  | "ke"      | "keeled chest" | true
+  fused_hand    | "fu"      | "fused hand"   | true
+  voice_box     | "vo"      | "voice box"    | true
+  crest         | "cr"      | "crest"        | false
+  armor         | "ar"      | "armor"        | false
+  sail          | "sa"      | "sail"         | false
+  sickle_claw   | "si"      | "sickle claw"  | false
+  nose_horn     | "no"      | "nose horn"    | false
+  tail_club     | "ta"      | "tail club"    | false
+  frill         | "fr"      | "frill"        | false
+  tusks         | "tu"      | "tusks"        | false
+  webbed_feet   | "we"      | "webbed feet"  | false
+}
+
+// The age is in millions of years.
+pub data Fossil { name: Text, age: Int }
+
+// One trait, with a mark for each fossil.
+pub data Column { kind: Trait, marks: List<Mark> }
+
+// The fossils are in order, from the oldest to the youngest.
+pub data Drawer { fossils: List<Fossil>, columns: List<Column> }
+
+pub spec fn column_minimum(column: Column, pieces: [Tree]) -> Int {
+  pieces.sum(piece => minimum(piece, column.marks))
+}
+
+pub spec fn drawer_minimum(drawer: Drawer, pieces: [Tree]) -> Int {
+  drawer.columns.sum(column => column_minimum(column, pieces))
+}
+
+// Where this trait changes in the trees.
+pub fn Column.changes(self, pieces: [Tree]) -> List<Change> {
+  claim result.size == column_minimum(self, pieces)
+
+  var found = List<Change>()
+  for piece in pieces { found.append(parsimony.changes(piece, @marks)) }
+  found
+}
+
+// Traits change independently, so the fewest changes in all is the sum of each one's fewest.
+pub fn Drawer.score(self, pieces: [Tree]) -> Int {
+  claim result == drawer_minimum(self, pieces)
+
+  var total = 0
+  for column in @columns {
+    for piece in pieces { total += parsimony.fewest_changes(piece, column.marks) }
+  }
+
+  total
+}
