@@ -1,0 +1,42 @@
+// Invents a name for each fossil. A name starts with the letter that the player types for it.
+import random
+import ./drawers { Column, Trait }
+
+const stems: List<List<Text>> = [
+  ["Alto", "Auri", "Arcto", "Aqui"],
+  ["Brumo", "Belli", "Boreo", "Bathy"],
+  ["Calo", "Cineri", "Crypto", "Cupri"],
+  ["Dulci", "Dendro", "Dromo", "Duri"],
+  ["Eremo", "Echino", "Elato", "Erythro"],
+  ["Fulvi", "Ferro", "Fluvi", "Fumi"],
+  ["Glauco", "Gelido", "Gravi", "Gymno"],
+  ["Helio", "Hespero", "Halo", "Hylo"],
+  ["Igni", "Imbri", "Idio", "Insuli"],
+  ["Juni", "Jubato", "Junco", "Jovi"],
+  ["Kalli", "Kryo", "Kymo", "Kosmo"],
+  ["Luni", "Limno", "Lepto", "Litho"],
+]
+
+// Goes only by what was preserved, so that a name never gives away a missing trait.
+fn endings(fossil: Int, columns: [Column]) -> List<Text> {
+  shown = columns.filter(column => column.marks[fossil] == :present).map(column => column.kind)
+  if shown.is_empty() { return ["titan"] }
+  if [Trait.feathers, :small_body, :beak].all(kind => shown.has(kind)) {
+    return ["passer", "volans", "pipio"]
+  }
+
+  if shown.has(:feathers) { return ["pteryx", "pluma", "raptor"] }
+  if shown.has(:small_body) { return ["cursor", "mimus", "pus"] }
+  ["saurus", "don", "draco"]
+}
+
+pub fn invent(edit rng: random.Rng, fossil: Int, columns: [Column]) -> Text {
+  choices = endings(fossil, columns)
+  stems[fossil][rng.below(stems[fossil].size)] + choices[rng.below(choices.size)]
+}
+
+test "a name doesn't hint at a trait that's missing" (seed: u8) {
+  var rng = random.new(seed)
+  name = invent(edit rng, 1, [Column { kind: :feathers, marks: [:present, :missing] }])
+  expect name.starts_with("B") and name.ends_with("titan")
+}
