@@ -1,6 +1,8 @@
 // Inputs that several modules' tests share.
 import random
+import ./benches { Bench }
 import ./drawers { Column, Drawer, Fossil }
+import ./puzzles { Puzzle }
 import ./trees { Tree }
 
 pub type Shape = u16
@@ -34,4 +36,10 @@ pub fn small_drawer() -> Drawer {
       Column { kind: :beak, marks: [:absent, :absent, :missing, :present] },
     ],
   }
+}
+
+// Par is 3.
+pub fn small_puzzle() -> Puzzle {
+  answer = Bench.new(4).join(:tip(2), :tip(3)).join(:tip(1), :tip(2)).join(:tip(0), :tip(1))
+  Puzzle.new(:first, 0, small_drawer(), answer)
 }
