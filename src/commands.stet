@@ -1,0 +1,47 @@
+// Reads a line that the player typed.
+import ./benches { Bench }
+import ./drawers { Drawer }
+import ./labels
+import ./trees { Tree }
+
+pub type Command =
+  | join(Tree, Tree)
+  | move(limb: Tree, target: Tree)
+  | cut(Tree)
+  | undo
+  | tree
+  | help
+  | quit
+
+pub table Verb | usage: Str | purpose: Str {
+  join         | "join X Y" | "give the trees that X and Y are in a common ancestor"
+  move         | "move X Y" | "cut off limb X, and regraft it as Y's closest relative"
+  cut          | "cut X"    | "cut off limb X, and leave it loose"
+  undo         | "undo"     | "take back a move"
+  tree         | "tree"     | "draw the tree again, with its key"
+  help         | "help"     | "show this list"
+  quit         | "quit"     | "leave the museum"
+}
+
+pub type Mistake = unknown_verb(Text) | wrong_words(Verb) | unknown_limb(Text)
+
+// A blank line is no command.
+pub fn parse(line: Str, drawer: Drawer, bench: Bench) -> Command? {
+  words = line.words().list()
+  first = try words.first()
+  verb = Verb.from_name(first.lower_ascii()) else fail Mistake.unknown_verb(first)
+  match (verb, words[1..]) {
+    (:join, [a, b]) => :join(limb(a, drawer, bench), limb(b, drawer, bench))
+    (:move, [a, b] | [a, "to", b]) => :move(limb(a, drawer, bench), limb(b, drawer, bench))
+    (:cut, [a]) => :cut(limb(a, drawer, bench))
+    (:undo, []) => :undo
+    (:tree, []) => :tree
+    (:help, []) => :help
+    (:quit, []) => :quit
+    else => fail Mistake.wrong_words(verb)
+  }
+}
+
+fn limb(word: Str, drawer: Drawer, bench: Bench) -> Tree {
+  labels.find_limb(drawer, bench, word) else fail Mistake.unknown_limb(word)
+}

@@ -1,0 +1,18 @@
+import ./samples { pair, small_puzzle }
+
+fn read(line: Str) -> Command? {
+  puzzle = small_puzzle()
+  parse(line, puzzle.drawer, puzzle.answer)
+}
+
+test "commands are read in either case, with any spacing" {
+  expect read("  JOIN a\tDulci ") == some(Command.join(:tip(0), :tip(3)))
+  expect read(each("move 3 a", "move 3 to a")) == some(Command.move(pair(2, 3), :tip(0)))
+  expect read(each("", "  ")) is none
+}
+
+test "each kind of mistake is told apart" {
+  expect read("dig") fails :unknown_verb("dig")
+  expect read(each("join", "join a", "join a b c")) fails :wrong_words(:join)
+  expect read("cut 4") fails :unknown_limb("4")
+}

@@ -1,0 +1,39 @@
+// Carries out the player's commands.
+import ./benches { Bench, Refusal }
+import ./commands { Command, Mistake }
+import ./games { Game }
+import ./reports
+
+pub type Reply = say(List<Text>) | leave
+
+pub fn respond(edit game: Game, line: Str) -> Reply {
+  {
+    command = commands.parse(line, game.puzzle.drawer, game.bench) else return :say([])
+    perform(edit game, command)
+  } catch e {
+    match e {
+      Mistake(mistake) => :say([reports.mistake(mistake)])
+      Refusal(reason) => :say([reports.refusal(reason)])
+    }
+  }
+}
+
+fn perform(edit game: Game, command: Command) -> Reply {
+  :say(match command {
+    :join(a, b) => play(edit game, game.bench.join(a, b))
+    :move(limb, target) => play(edit game, game.bench.regraft(limb, target))
+    :cut(limb) => play(edit game, game.bench.cut(limb))
+    :undo => if game.undo() { reports.after_move(game) } else { ["There's no move to take back."] }
+    :tree => reports.overview(game)
+    :help => reports.help()
+    :quit => return :leave
+  })
+}
+
+fn play(edit game: Game, take next: Bench) -> List<Text> {
+  game.play(next)
+  reports.after_move(game)
+}
+
+// It's short, so that a player can pass it on to a friend.
+pub fn fresh_seed() -> Size { Random.below(100_000) }
