@@ -20,7 +20,8 @@ const stems: List<List<Text>> = [
 // Goes only by what was preserved, so that a name never gives away a missing trait.
 fn endings(fossil: Int, columns: [Column]) -> List<Text> {
   shown = columns.filter(column => column.marks[fossil] == :present).map(column => column.kind)
-  if shown.is_empty() { return ["titan"] }
+  is_giant = columns.any(column => column.kind == :small_body and column.marks[fossil] == :absent)
+  if is_giant and shown.is_empty() { return ["titan"] }
   if [Trait.feathers, :small_body, :beak].all(kind => shown.has(kind)) {
     return ["passer", "volans", "pipio"]
   }
@@ -35,8 +36,11 @@ pub fn invent(edit rng: random.Rng, fossil: Int, columns: [Column]) -> Text {
   stems[fossil][rng.below(stems[fossil].size)] + choices[rng.below(choices.size)]
 }
 
-test "a name doesn't hint at a trait that's missing" (seed: u8) {
+test "a fossil of unknown size is named neither as a giant nor as a small creature" (seed: u8) {
   var rng = random.new(seed)
-  name = invent(edit rng, 1, [Column { kind: :feathers, marks: [:present, :missing] }])
-  expect name.starts_with("B") and name.ends_with("titan")
+  columns = [Column { kind: :small_body, marks: [:absent, :missing] }]
+  giant = invent(edit rng, 0, columns)
+  unknown = invent(edit rng, 1, columns)
+  expect giant.starts_with("A") and giant.ends_with("titan")
+  expect unknown.starts_with("B") and ["saurus", "don", "draco"].any(end => unknown.ends_with(end))
 }
