@@ -10,6 +10,8 @@ pub type Command =
   | cut(Tree)
   | undo
   | tree
+  | look(fossil: Int)
+  | changes
   | help
   | quit
 
@@ -19,11 +21,17 @@ pub table Verb | usage: Str | purpose: Str {
   cut          | "cut X"    | "cut off limb X, and leave it loose"
   undo         | "undo"     | "take back a move"
   tree         | "tree"     | "draw the tree again, with its key"
+  look         | "look F"   | "read the label of fossil F"
+  changes      | "changes"  | "list where and when each trait changes"
   help         | "help"     | "show this list"
   quit         | "quit"     | "leave the museum"
 }
 
-pub type Mistake = unknown_verb(Text) | wrong_words(Verb) | unknown_limb(Text)
+pub type Mistake =
+  | unknown_verb(Text)
+  | wrong_words(Verb)
+  | unknown_limb(Text)
+  | unknown_fossil(Text)
 
 // A blank line is no command.
 pub fn parse(line: Str, drawer: Drawer, bench: Bench) -> Command? {
@@ -36,6 +44,8 @@ pub fn parse(line: Str, drawer: Drawer, bench: Bench) -> Command? {
     (:cut, [a]) => :cut(limb(a, drawer, bench))
     (:undo, []) => :undo
     (:tree, []) => :tree
+    (:look, [a]) => :look(labels.find_fossil(drawer, a) else fail Mistake.unknown_fossil(a))
+    (:changes, []) => :changes
     (:help, []) => :help
     (:quit, []) => :quit
     else => fail Mistake.wrong_words(verb)

@@ -3,7 +3,10 @@ import printf
 import ./benches { Refusal }
 import ./charts
 import ./commands { Mistake, Verb }
+import ./drawers { Column, Drawer }
 import ./games { Game }
+import ./labels
+import ./parsimony { Mark }
 
 pub fn welcome() -> List<Text> {
   [
@@ -54,6 +57,48 @@ pub fn overview(game: Game) -> List<Text> {
     + ["", standing(game)]
 }
 
+fn years_ago(age: Int) -> Text { "{age} million years ago" }
+
+table heading(mark: Mark) -> Str {
+  :present => "Has"
+  :absent  => "Lacks"
+  :missing => "Not preserved"
+}
+
+pub fn fossil_label(drawer: Drawer, fossil: Int) -> List<Text> {
+  found = drawer.fossils[fossil]
+  var lines: List<Text> = ["{labels.letter(fossil)} {found.name} lived {years_ago(found.age)}."]
+  for mark in Mark.all {
+    columns = drawer.columns.filter(column => column.marks[fossil] == mark)
+    if columns.is_empty() { continue }
+    lines.push("  {heading(mark)}: {columns.map(column => column.kind.title).join(", ")}")
+  }
+
+  lines
+}
+
+// A change on a limb's stem came before every fossil on that limb, which dates it.
+fn change_lines(game: Game, column: Column) -> List<Text> {
+  drawer = game.puzzle.drawer
+  column.changes(game.bench.pieces).map(change => {
+    what = if change.is_gain { "gained" } else { "lost" }
+    place = labels.describe(drawer, game.bench, change.limb)
+    age = drawer.fossils[change.limb.oldest_fossil()].age
+    "  {what} at {place}, by {years_ago(age)}"
+  })
+}
+
+pub fn all_changes(game: Game) -> List<Text> {
+  var lines = List<Text>()
+  for column in game.puzzle.drawer.columns {
+    changes = change_lines(game, column)
+    lines.push("{column.kind.title}: {changes.size.with_noun("change", "changes")}")
+    lines.append(changes)
+  }
+
+  lines + [standing(game)]
+}
+
 pub table refusal(reason: Refusal) -> Str {
   :already_joined => "Those are in the same tree already. Use \"move\" to rearrange it."
   :already_loose  => "That isn't attached to anything."
@@ -67,6 +112,7 @@ pub fn mistake(mistake: Mistake) -> Text {
   match mistake {
     :unknown_verb(word) => "There's no command {quoted(word)}. Try \"help\"."
     :wrong_words(verb) => "Type \"{verb.usage}\" to {verb.purpose}."
+    :unknown_fossil(word) => "There's no fossil {quoted(word)}."
     :unknown_limb(word) => "There's no fossil or fork {quoted(word)}."
   }
 }

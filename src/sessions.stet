@@ -25,6 +25,8 @@ fn perform(edit game: Game, command: Command) -> Reply {
     :cut(limb) => play(edit game, game.bench.cut(limb))
     :undo => if game.undo() { reports.after_move(game) } else { ["There's no move to take back."] }
     :tree => reports.overview(game)
+    :look(fossil) => reports.fossil_label(game.puzzle.drawer, fossil)
+    :changes => reports.all_changes(game)
     :help => reports.help()
     :quit => return :leave
   })

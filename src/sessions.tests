@@ -32,3 +32,25 @@ test "a refused move says why, and isn't one to take back" {
 test "control characters aren't echoed" {
   expect reply_to(["\u{1b}[2J"]) == ["There's no command \"\u{fffd}[2J\". Try \"help\"."]
 }
+
+test "a fossil's label keeps what's missing apart from what it lacks" {
+  expect reply_to(["look c"]) == [
+    "C Caloraptor lived 120 million years ago.",
+    "  Has: feathers, small body",
+    "  Not preserved: beak",
+  ]
+  expect last_line(["look a"]) == "  Lacks: feathers, small body, beak"
+  expect reply_to(["join a b", "look 1"]) == ["There's no fossil \"1\"."]
+}
+
+test "each change is listed with its place and its date" {
+  expect reply_to(["join c d", "join b c", "join a b", "changes"]) == [
+    "feathers: 1 change",
+    "  gained at fork 3 (C D), by 120 million years ago",
+    "small body: 1 change",
+    "  gained at fork 3 (C D), by 120 million years ago",
+    "beak: 1 change",
+    "  gained at D Dulcipasser, by 9 million years ago",
+    "Score: 3 changes. That's par. You win!",
+  ]
+}
