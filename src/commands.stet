@@ -12,6 +12,7 @@ pub type Command =
   | tree
   | look(fossil: Int)
   | changes
+  | hint
   | help
   | quit
 
@@ -23,6 +24,7 @@ pub table Verb | usage: Str | purpose: Str {
   tree         | "tree"     | "draw the tree again, with its key"
   look         | "look F"   | "read the label of fossil F"
   changes      | "changes"  | "list where and when each trait changes"
+  hint         | "hint"     | "name a trait that your tree makes evolve twice"
   help         | "help"     | "show this list"
   quit         | "quit"     | "leave the museum"
 }
@@ -46,6 +48,7 @@ pub fn parse(line: Str, drawer: Drawer, bench: Bench) -> Command? {
     (:tree, []) => :tree
     (:look, [a]) => :look(labels.find_fossil(drawer, a) else fail Mistake.unknown_fossil(a))
     (:changes, []) => :changes
+    (:hint, []) => :hint
     (:help, []) => :help
     (:quit, []) => :quit
     else => fail Mistake.wrong_words(verb)

@@ -5,6 +5,7 @@ import ./charts
 import ./commands { Mistake, Verb }
 import ./drawers { Column, Drawer }
 import ./games { Game }
+import ./hints
 import ./labels
 import ./parsimony { Mark }
 
@@ -34,7 +35,7 @@ pub fn standing(game: Game) -> Text {
       "{changes} so far, with {joins} to go. Par is {par}."
     }
     :over_par =>
-      "Score: {changes}, which is {game.score() - par} over par. Regraft a limb with \"move\"."
+      "Score: {changes}, which is {game.score() - par} over par. Try \"move\" or \"hint\"."
     :at_par => "Score: {changes}. That's par. You win!"
     :under_par => "Score: {changes}. That beats par by {par - game.score()}. You win!"
   }
@@ -97,6 +98,28 @@ pub fn all_changes(game: Game) -> List<Text> {
   }
 
   lines + [standing(game)]
+}
+
+fn times(count: Int) -> Text {
+  match count {
+    1 => "once"
+    2 => "twice"
+    else => "{count} times"
+  }
+}
+
+pub fn hint(game: Game) -> List<Text> {
+  chosen = hints.choose(game) else return ["No trait evolves twice.", standing(game)]
+  advice = if chosen.par_count < chosen.count {
+    "There's a tree at par in which it evolves only {times(chosen.par_count)}."
+  } else {
+    "That may be no mistake: there's a tree at par in which it evolves {times(chosen.par_count)}."
+  }
+
+  opening: List<Text> = [
+    "Your tree makes \"{chosen.column.kind.title}\" evolve {times(chosen.count)}:",
+  ]
+  opening + change_lines(game, chosen.column) + [advice]
 }
 
 pub table refusal(reason: Refusal) -> Str {

@@ -43,3 +43,13 @@ pub fn small_puzzle() -> Puzzle {
   answer = Bench.new(4).join(:tip(2), :tip(3)).join(:tip(1), :tip(2)).join(:tip(0), :tip(1))
   Puzzle.new(:first, 0, small_drawer(), answer)
 }
+
+// Builds the tree as a player would, one join at a time.
+pub fn bench_of(tree: Tree) -> Bench {
+  var bench = Bench.new(tree.fossils().size)
+  for limb in tree.limbs().sorted_by(limb => limb.fossils().size) {
+    if limb is :fork(left, right) { bench = bench.join(left, right) }
+  }
+
+  bench
+}

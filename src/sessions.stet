@@ -27,6 +27,7 @@ fn perform(edit game: Game, command: Command) -> Reply {
     :tree => reports.overview(game)
     :look(fossil) => reports.fossil_label(game.puzzle.drawer, fossil)
     :changes => reports.all_changes(game)
+    :hint => reports.hint(game)
     :help => reports.help()
     :quit => return :leave
   })

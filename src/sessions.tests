@@ -13,7 +13,7 @@ fn last_line(lines: [Str]) -> Text { reply_to(lines).last() else panic("nothing 
 test "a poor tree is regrafted until it wins" {
   expect last_line(["join a c"]) == "2 changes so far, with 2 joins to go. Par is 3."
   expect last_line(["join a c", "join b d", "join 1 2"])
-    == "Score: 5 changes, which is 2 over par. Regraft a limb with \"move\"."
+    == "Score: 5 changes, which is 2 over par. Try \"move\" or \"hint\"."
   expect last_line(["join a c", "join b d", "join 1 2", "move c d"])
     == "Score: 3 changes. That's par. You win!"
 }
@@ -53,4 +53,14 @@ test "each change is listed with its place and its date" {
     "  gained at D Dulcipasser, by 9 million years ago",
     "Score: 3 changes. That's par. You win!",
   ]
+}
+
+test "a hint names a trait that evolves twice, and says where" {
+  expect reply_to(["join a c", "join b d", "join 1 2", "hint"]) == [
+    "Your tree makes \"feathers\" evolve twice:",
+    "  gained at C Caloraptor, by 120 million years ago",
+    "  gained at D Dulcipasser, by 9 million years ago",
+    "There's a tree at par in which it evolves only once.",
+  ]
+  expect reply_to(["hint"])[0] == "No trait evolves twice."
 }
