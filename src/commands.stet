@@ -2,6 +2,7 @@
 import ./benches { Bench }
 import ./drawers { Drawer }
 import ./labels
+import ./puzzles { Level }
 import ./trees { Tree }
 
 pub type Command =
@@ -13,20 +14,26 @@ pub type Command =
   | look(fossil: Int)
   | changes
   | hint
+  | answer
+  | next
+  | new(Level?)
   | help
   | quit
 
-pub table Verb | usage: Str | purpose: Str {
-  join         | "join X Y" | "give the trees that X and Y are in a common ancestor"
-  move         | "move X Y" | "cut off limb X, and regraft it as Y's closest relative"
-  cut          | "cut X"    | "cut off limb X, and leave it loose"
-  undo         | "undo"     | "take back a move"
-  tree         | "tree"     | "draw the tree again, with its key"
-  look         | "look F"   | "read the label of fossil F"
-  changes      | "changes"  | "list where and when each trait changes"
-  hint         | "hint"     | "name a trait that your tree makes evolve twice"
-  help         | "help"     | "show this list"
-  quit         | "quit"     | "leave the museum"
+pub table Verb | usage: Str  | purpose: Str {
+  join         | "join X Y"  | "give the trees that X and Y are in a common ancestor"
+  move         | "move X Y"  | "cut off limb X, and regraft it as Y's closest relative"
+  cut          | "cut X"     | "cut off limb X, and leave it loose"
+  undo         | "undo"      | "take back a move"
+  tree         | "tree"      | "draw the tree again, with its key"
+  look         | "look F"    | "read the label of fossil F"
+  changes      | "changes"   | "list where and when each trait changes"
+  hint         | "hint"      | "name a trait that your tree makes evolve twice"
+  answer       | "answer"    | "show the tree that set par"
+  next         | "next"      | "open the next drawer, once you've won this one"
+  new          | "new [1-5]" | "open a fresh drawer, at this level or another"
+  help         | "help"      | "show this list"
+  quit         | "quit"      | "leave the museum"
 }
 
 pub type Mistake =
@@ -49,6 +56,10 @@ pub fn parse(line: Str, drawer: Drawer, bench: Bench) -> Command? {
     (:look, [a]) => :look(labels.find_fossil(drawer, a) else fail Mistake.unknown_fossil(a))
     (:changes, []) => :changes
     (:hint, []) => :hint
+    (:answer, []) => :answer
+    (:next, []) => :next
+    (:new, []) => :new(none)
+    (:new, [a]) => :new(level(a) else fail Mistake.wrong_words(verb))
     (:help, []) => :help
     (:quit, []) => :quit
     else => fail Mistake.wrong_words(verb)
@@ -58,3 +69,5 @@ pub fn parse(line: Str, drawer: Drawer, bench: Bench) -> Command? {
 fn limb(word: Str, drawer: Drawer, bench: Bench) -> Tree {
   labels.find_limb(drawer, bench, word) else fail Mistake.unknown_limb(word)
 }
+
+fn level(word: Str) -> Level? { Level.numbered(try word.to_int()) }

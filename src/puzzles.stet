@@ -21,6 +21,8 @@ pub fn Level.numbered(number: Int) -> Level? {
   Level.all.first_where(level => level.number() == number)
 }
 
+pub fn Level.next(self) -> Level? { Level.numbered(@number() + 1) }
+
 pub type Puzzle {
   pub readonly level: Level,
   pub readonly seed: Size,

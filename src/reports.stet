@@ -41,8 +41,20 @@ pub fn standing(game: Game) -> Text {
   }
 }
 
+pub fn way_onward(game: Game) -> Text {
+  if not game.standing().is_win() {
+    "Win this drawer first, or type \"new\" for a fresh one."
+  } else if game.puzzle.level.next() is some(level) {
+    "Type \"next\" for {level.title}, or keep regrafting."
+  } else {
+    "That was the last drawer, and the curator is impressed. Type \"new\" for more."
+  }
+}
+
 pub fn after_move(game: Game) -> List<Text> {
-  charts.draw(game.puzzle.drawer, game.bench) + [standing(game)]
+  var lines = charts.draw(game.puzzle.drawer, game.bench) + [standing(game)]
+  if game.standing().is_win() { lines.push(way_onward(game)) }
+  lines
 }
 
 pub fn overview(game: Game) -> List<Text> {
@@ -120,6 +132,11 @@ pub fn hint(game: Game) -> List<Text> {
     "Your tree makes \"{chosen.column.kind.title}\" evolve {times(chosen.count)}:",
   ]
   opening + change_lines(game, chosen.column) + [advice]
+}
+
+pub fn answer(game: Game) -> List<Text> {
+  charts.draw(game.puzzle.drawer, game.puzzle.answer)
+    + ["This tree set par at {game.puzzle.par}. Yours is as you left it: type \"tree\" to see it."]
 }
 
 pub table refusal(reason: Refusal) -> Str {

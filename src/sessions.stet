@@ -2,6 +2,7 @@
 import ./benches { Bench, Refusal }
 import ./commands { Command, Mistake }
 import ./games { Game }
+import ./puzzles { Level }
 import ./reports
 
 pub type Reply = say(List<Text>) | leave
@@ -28,6 +29,13 @@ fn perform(edit game: Game, command: Command) -> Reply {
     :look(fossil) => reports.fossil_label(game.puzzle.drawer, fossil)
     :changes => reports.all_changes(game)
     :hint => reports.hint(game)
+    :answer => reports.answer(game)
+    :next => if game.standing().is_win() and game.puzzle.level.next() is some(level) {
+      open_drawer(edit game, level, game.puzzle.seed)
+    } else {
+      [reports.way_onward(game)]
+    }
+    :new(level) => open_drawer(edit game, level else game.puzzle.level, fresh_seed())
     :help => reports.help()
     :quit => return :leave
   })
@@ -36,6 +44,11 @@ fn perform(edit game: Game, command: Command) -> Reply {
 fn play(edit game: Game, take next: Bench) -> List<Text> {
   game.play(next)
   reports.after_move(game)
+}
+
+fn open_drawer(edit game: Game, level: Level, seed: Size) -> List<Text> {
+  game = Game.new(puzzles.generate(level, seed))
+  reports.overview(game)
 }
 
 // It's short, so that a player can pass it on to a friend.

@@ -1,3 +1,4 @@
+import ./labels
 import ./samples { small_puzzle }
 
 // Types each line into a new game, and returns the reply to the last.
@@ -14,8 +15,10 @@ test "a poor tree is regrafted until it wins" {
   expect last_line(["join a c"]) == "2 changes so far, with 2 joins to go. Par is 3."
   expect last_line(["join a c", "join b d", "join 1 2"])
     == "Score: 5 changes, which is 2 over par. Try \"move\" or \"hint\"."
-  expect last_line(["join a c", "join b d", "join 1 2", "move c d"])
-    == "Score: 3 changes. That's par. You win!"
+  expect reply_to(["join a c", "join b d", "join 1 2", "move c d"]).last_items(2) == [
+    "Score: 3 changes. That's par. You win!",
+    "Type \"next\" for The Quarry Crate, or keep regrafting.",
+  ]
 }
 
 test "cut and undo each take a join apart" {
@@ -63,4 +66,60 @@ test "a hint names a trait that evolves twice, and says where" {
     "There's a tree at par in which it evolves only once.",
   ]
   expect reply_to(["hint"])[0] == "No trait evolves twice."
+}
+
+test "seeing the answer neither wins nor moves anything" {
+  expect reply_to(["answer"]).has("  └─3                    +  +")
+  expect reply_to(["join a c", "answer", "tree"]) == reply_to(["join a c", "tree"])
+  expect reply_to(["answer", "next"]) == ["Win this drawer first, or type \"new\" for a fresh one."]
+}
+
+test "a fresh drawer has the level that's asked for, and no moves to take back" {
+  expect reply_to(["new 4", "new"])[0].starts_with("Drawer 4: The Desert Expedition")
+  expect reply_to(["join a b", "new", "undo"]) == ["There's no move to take back."]
+  expect last_line([each("new 0", "new 6", "new x")]).starts_with("Type \"new [1-5]\"")
+}
+
+test "all five drawers can be won by typing, one after another" (seed: Size) {
+  var game = Game.new(puzzles.generate(:first, seed))
+  for level in Level.all {
+    expect game.puzzle == puzzles.generate(level, seed)
+    for limb in game.puzzle.answer.limbs().sorted_by(limb => limb.fossils().size) {
+      :fork(left, right) = limb else continue
+      expect not game.standing().is_win()
+      _ = respond(
+        edit game,
+        "join {labels.letter(left.oldest_fossil())} {labels.letter(right.oldest_fossil())}",
+      )
+    }
+
+    expect game.standing() == :at_par
+    _ = respond(edit game, "next")
+  }
+
+  expect game.puzzle.level == :fifth and game.standing() == :at_par
+}
+
+table Operand | text: Str {
+  nothing     | ""
+  a           | "a"
+  b           | "b"
+  c           | "c"
+  last        | "l"
+  one         | "1"
+  two         | "2"
+  five        | "5"
+}
+
+test "whatever is typed, each fossil is drawn once" (
+  lines: List<(commands.Verb, Operand, Operand)>,
+) {
+  var game = Game.new(small_puzzle())
+  for (verb, x, y) in lines {
+    _ = respond(edit game, "{verb.name} {x.text} {y.text}")
+    drawn = reports.overview(game)
+    for fossil in game.puzzle.drawer.fossils {
+      expect drawn.count(line => line.contains(fossil.name)) == 1
+    }
+  }
 }
