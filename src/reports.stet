@@ -122,15 +122,16 @@ fn times(count: Int) -> Text {
 
 pub fn hint(game: Game) -> List<Text> {
   chosen = hints.choose(game) else return ["No trait evolves twice.", standing(game)]
+  at_par = "a tree at par in which it changes {times(chosen.par_count)}"
   advice = if chosen.par_count < chosen.count {
-    "There's a tree at par in which it evolves only {times(chosen.par_count)}."
+    "You can do better: there's {at_par}."
   } else {
-    "That may be no mistake: there's a tree at par in which it evolves {times(chosen.par_count)}."
+    "That may be no mistake: there's {at_par}."
   }
 
-  opening: List<Text> = [
-    "Your tree makes \"{chosen.column.kind.title}\" evolve {times(chosen.count)}:",
-  ]
+  verb = if chosen.gains == chosen.count { "evolve" } else { "change" }
+  name = quoted(chosen.column.kind.title)
+  opening: List<Text> = ["Your tree makes {name} {verb} {times(chosen.count)}:"]
   opening + change_lines(game, chosen.column) + [advice]
 }
 

@@ -63,7 +63,7 @@ test "a hint names a trait that evolves twice, and says where" {
     "Your tree makes \"feathers\" evolve twice:",
     "  gained at C Caloraptor, by 120 million years ago",
     "  gained at D Dulcipasser, by 9 million years ago",
-    "There's a tree at par in which it evolves only once.",
+    "You can do better: there's a tree at par in which it changes once.",
   ]
   expect reply_to(["hint"])[0] == "No trait evolves twice."
 }
