@@ -123,3 +123,10 @@ test "whatever is typed, each fossil is drawn once" (
     }
   }
 }
+
+test "a tree that beats par is told by how much" {
+  loose_par = samples.bench_of(:fork(samples.pair(0, 2), samples.pair(1, 3)))
+  var game = Game.new(puzzles.Puzzle.new(:first, 0, samples.small_drawer(), loose_par))
+  game.play(small_puzzle().answer)
+  expect reports.standing(game) == "Score: 3 changes. That beats par by 2. You win!"
+}
