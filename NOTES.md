@@ -6,7 +6,7 @@
 - **What did the first ancestor look like?** The spec doesn't say, so it may have had any traits,
   at no cost. To assume that it had none would count changes that the fossils don't require.
 - **Does a trait that's gained and then lost "evolve twice"?** Yes: a loss is a change like a gain.
-  A hint says which of the two each change is.
+  A hint prefers a trait that's gained twice, and says "change" if any of the changes is a loss.
 - **What is par?** The score of the tree along which the drawer's creatures were made to evolve.
   A better tree may exist, which is how par can be beaten.
 
@@ -18,3 +18,21 @@
 5. Any tree of all the fossils that meets or beats par wins, and nothing else does.
 6. Every drawer can be won.
 7. A hint only names a trait that my tree makes evolve at least twice, and I get one if there is one.
+
+## Other rules
+- Where several histories are equally cheap, one is shown: the root lacks the trait if it can, and
+  each change comes as late as it can.
+- A change is dated by the oldest fossil on its limb.
+- Until the fossils are in one tree, the changes so far are the sum over the separate trees, and
+  hints count the same way.
+- A hint names a trait that changes more often than in the tree that set par, if there is one.
+- Hints and `answer` are free, and a tree that's copied from the answer wins like any other.
+- Play goes on after a win. `next` needs the tree to be winning now, and keeps the seed. `new` takes
+  a fresh seed, and neither can be undone.
+- A move that's impossible or would change nothing is refused, and isn't one to undo.
+- Moving a limb to a fork that it's part of puts it beside the rest of that fork's limb.
+- Forks are numbered down the page, afresh after each move. The side with the oldest fossil is on top.
+- The oldest fossil lacks every trait, and the youngest has feathers, a small body and a beak.
+  Nothing is missing from either. Joining the fossils one by one, youngest first, never makes par.
+- A name's ending goes only by traits that were preserved.
+- Nothing is saved. The game exits with 0 at `quit` or the end of input, and with 2 for a bad option.
