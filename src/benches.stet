@@ -19,13 +19,7 @@ pub fn Bench.new(fossil_count: Size) -> Bench {
   claim result.fossil_count == fossil_count
 
   var pieces = List<Tree>()
-  for next in 0..fossil_count {
-    invariant every fossil: Int {
-      appearances_in(pieces, fossil) == if 0 <= fossil < next { 1 } else { 0 }
-    }
-
-    pieces.push(:tip(next))
-  }
+  for next in 0..fossil_count { pieces.push(:tip(next)) }
 
   Bench { fossil_count, pieces }
 }
