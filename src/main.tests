@@ -29,3 +29,73 @@ test "a bad option is refused" with scenarios {
     }
   })
 }
+
+// Joins each pair of fossils, asks for a hint, and returns its lines.
+fn hint_after(arguments: Str, pairs: Str) -> List<Text> {
+  var input = ""
+  for pair in pairs.split(',') { input.add("join {pair}\n") }
+  result = run_command(arguments, input: "{input}hint\n")
+  expect result.exit_code == 0
+  paragraph = result.stdout.trim_end().split_text("\n\n").last() else panic("nothing was said")
+  paragraph.lines().map(line => "{line}")
+}
+
+test "a hint on a winning tree says that the tree at par scores no lower" with scenarios {
+  with_game(() => {
+    // This one beats par by 1, and no tree scores less.
+    expect hint_after("--level 3 --seed 31", "F H, B F, B E, B G, B C, B D, A B") == [
+      "Your tree makes \"beak\" evolve twice:",
+      "  gained at H Halopasser, by 27 million years ago",
+      "  gained at E Echinodon, by 116 million years ago",
+      "There's a tree at par in which it changes once, but its score is no lower.",
+    ]
+    expect hint_after("--level 2 --seed 9", "B D, E G, C E, C F, B C, A B") == [
+      "Your tree makes \"tail club\" evolve twice:",
+      "  gained at D Dendrodon, by 116 million years ago",
+      "  gained at F Fulvidraco, by 42 million years ago",
+      "There's a tree at par in which it changes once, but its score is no lower.",
+    ]
+  })
+}
+
+test "a hint on unfinished trees that aren't over par promises nothing" with scenarios {
+  with_game(() => {
+    expect hint_after("--level 2 --seed 9", "B D, E G, C E, C F, B C") == [
+      "Your tree makes \"tail club\" evolve twice:",
+      "  gained at D Dendrodon, by 116 million years ago",
+      "  gained at F Fulvidraco, by 42 million years ago",
+      "There's a tree at par in which it changes once.",
+    ]
+    expect hint_after("--level 3 --seed 31", "F H, B F, B E, B G, B C, B D").last()
+      == "There's a tree at par in which it changes once."
+  })
+}
+
+test "a hint over par says that you can do better, finished or not" with scenarios {
+  with_game(() => {
+    expect hint_after("--level 2 --seed 9", "F G, E F, D E, C D, B C, A B") == [
+      "Your tree makes \"feathers\" evolve 3 times:",
+      "  gained at C Cupripteryx, by 144 million years ago",
+      "  gained at E Elatopasser, by 100 million years ago",
+      "  gained at G Glaucopasser, by 8 million years ago",
+      "You can do better: there's a tree at par in which it changes once.",
+    ]
+    expect hint_after("--level 2 --seed 9", "A G, B E, A B") == [
+      "Your tree makes \"feathers\" evolve twice:",
+      "  gained at G Glaucopasser, by 8 million years ago",
+      "  gained at E Elatopasser, by 100 million years ago",
+      "You can do better: there's a tree at par in which it changes once.",
+    ]
+  })
+}
+
+test "a trait that changes as often in the tree that set par may be no mistake" with scenarios {
+  with_game(() => {
+    expect hint_after("--level 2 --seed 9", "D F, B D, E G, C E, B C, A B") == [
+      "Your tree makes \"nose horn\" evolve twice:",
+      "  gained at B Bellidraco, by 176 million years ago",
+      "  gained at D Dendrodon, by 116 million years ago",
+      "That may be no mistake: there's a tree at par in which it changes twice.",
+    ]
+  })
+}
