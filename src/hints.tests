@@ -1,3 +1,4 @@
+import ./benches { Bench }
 import ./drawers { Drawer }
 import ./puzzles { Level, Puzzle }
 import ./reports
@@ -39,4 +40,44 @@ test "a trait that's gained twice is named before one that's lost twice, which i
   var one = Game.new(Puzzle.new(:first, 0, Drawer { fossils, columns: [lost] }, answer))
   one.play(mine)
   expect reports.hint(one)[0] == "Your tree makes \"feathers\" change twice:"
+}
+
+// Each picks its limbs by their places on the bench.
+type Step = cut(u8) | move(u8, u8)
+type Steps = List<Step> where it.size <= 8
+
+fn after_step(bench: Bench, step: Step) -> Bench {
+  limbs = bench.limbs()
+  match step {
+    :cut(at) => bench.cut(limbs[at % limbs.size])
+    :move(at, to) => bench.regraft(limbs[at % limbs.size], limbs[to % limbs.size])
+  }
+}
+
+// A random tree is nearly always far over par, so this strays from the tree that set it.
+test "near par, a hint's last line is true of the player's score" (
+  level: Level,
+  seed: u16,
+  steps: Steps,
+) {
+  puzzle = puzzles.generate(level, seed)
+  var game = Game.new(puzzle)
+  game.play(puzzle.answer)
+  for step in steps {
+    game.play(after_step(game.bench, step) catch _ { continue })
+    hint = choose(game) else continue
+    at_par = hint.column.changes(puzzle.answer.pieces).size
+    often = if at_par <= 2 { ["once", "twice"][at_par - 1] } else { "{at_par} times" }
+    tree = "a tree at par in which it changes {often}"
+    said = reports.hint(game).last()
+    if game.score() > puzzle.par {
+      expect at_par < hint.count and said == "You can do better: there's {tree}."
+    } else if at_par >= hint.count {
+      expect said == "That may be no mistake: there's {tree}."
+    } else if game.standing().is_win() {
+      expect said == "There's {tree}, but its score is no lower."
+    } else {
+      expect said == "There's {tree}."
+    }
+  }
 }

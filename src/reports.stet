@@ -3,7 +3,7 @@ import printf
 import ./benches { Refusal }
 import ./charts
 import ./commands { Mistake, Verb }
-import ./drawers { Column, Drawer }
+import ./drawers { Column, Drawer, drawer_minimum }
 import ./games { Game }
 import ./hints
 import ./labels
@@ -121,6 +121,12 @@ fn times(count: Int) -> Text {
 }
 
 pub fn hint(game: Game) -> List<Text> {
+  // It only promises better if a tree of all the fossils has fewer changes than the player has now.
+  claim if result.last() is some(line) and line.starts_with("You can do better") {
+    drawer_minimum(game.puzzle.drawer, game.puzzle.answer.pieces)
+      < drawer_minimum(game.puzzle.drawer, game.bench.pieces)
+  }
+
   chosen = hints.choose(game) else return ["No trait evolves twice.", standing(game)]
   at_par = "a tree at par in which it changes {times(chosen.par_count)}"
   advice = if chosen.par_count < chosen.count {
