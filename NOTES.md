@@ -18,6 +18,10 @@
 5. Any tree of all the fossils that meets or beats par wins, and nothing else does.
 6. Every drawer can be won.
 7. A hint only names a trait that my tree makes evolve at least twice, and I get one if there is one.
+8. A hint tells me that I can do better only when a tree of all the fossils has fewer changes than I
+   have now.
+9. When I'm over par, a hint names a trait that changes less often in a tree at par, if any trait
+   changes twice.
 
 ## Other rules
 - Where several histories are equally cheap, one is shown: the root lacks the trait if it can, and
@@ -26,6 +30,9 @@
 - Until the fossils are in one tree, the changes so far are the sum over the separate trees, and
   hints count the same way.
 - A hint names a trait that changes more often than in the tree that set par, if there is one.
+  Its last line says how often the trait changes there. Over par, finished or not, it says "You can
+  do better". On a winning tree it adds "but its score is no lower", and on unfinished trees at par
+  or under it says neither. If the trait changes no less often there, "That may be no mistake".
 - Hints and `answer` are free, and a tree that's copied from the answer wins like any other.
 - Play goes on after a win. `next` needs the tree to be winning now, and keeps the seed. `new` takes
   a fresh seed, and neither can be undone.

@@ -121,7 +121,7 @@ fn times(count: Int) -> Text {
 }
 
 pub fn hint(game: Game) -> List<Text> {
-  // It only promises better if a tree of all the fossils has fewer changes than the player has now.
+  // It only promises better if a tree of all the fossils has fewer changes than the player has.
   claim if result.last() is some(line) and line.starts_with("You can do better") {
     drawer_minimum(game.puzzle.drawer, game.puzzle.answer.pieces)
       < drawer_minimum(game.puzzle.drawer, game.bench.pieces)
@@ -129,10 +129,16 @@ pub fn hint(game: Game) -> List<Text> {
 
   chosen = hints.choose(game) else return ["No trait evolves twice.", standing(game)]
   at_par = "a tree at par in which it changes {times(chosen.par_count)}"
-  advice = if chosen.par_count < chosen.count {
-    "You can do better: there's {at_par}."
-  } else {
+
+  // The tree at par may pay for this trait with others, so only the scores say which is better.
+  advice = if chosen.par_count >= chosen.count {
     "That may be no mistake: there's {at_par}."
+  } else if game.score() > game.puzzle.par {
+    "You can do better: there's {at_par}."
+  } else if game.standing().is_win() {
+    "There's {at_par}, but its score is no lower."
+  } else {
+    "There's {at_par}."
   }
 
   verb = if chosen.gains == chosen.count { "evolve" } else { "change" }
