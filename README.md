@@ -48,14 +48,15 @@ fork 4. A limb goes by a fossil's letter or name, or by a fork's number in the l
 - You win exactly when all the fossils are in one tree, and its score is par or less.
 - Every drawer has a tree that makes par.
 - The trait that's chosen for a hint changes at least twice in your trees, and one is chosen
-  whenever there is one.
-- A hint ends with "You can do better" only if the tree that set par, which has all the fossils, has
-  fewer changes than you have now.
+  whenever there is one. When you're over par, finished or not, one is always chosen, and it changes
+  less often in the tree that set par.
+- A hint's last line begins "You can do better" exactly when the tree that set par, which has all
+  the fossils, has fewer changes than you have now.
 
 ## What's only tested
 - That each change is shown on the right limb, with the right date, and that a move puts the limb
   where you asked and disturbs nothing else.
-- That a tree over par gets a hint about a trait that can do better.
+- The rest of a hint's words, including which other last line you get at par or under.
 - Reading commands, and all else that's printed. test/play_by_sight.py plays the built game from its
   output alone, and checks each score and verdict by another method.
 - That making a drawer always finishes, and that the game doesn't crash. The proofs cover the calls

@@ -1,5 +1,5 @@
 // The fewest changes of one trait that a tree requires, by Sankoff's method.
-import ./trees { Tree }
+import ./trees { Tree, appearances }
 
 // What a fossil shows of one trait. `missing` means that the part wasn't preserved.
 pub type Mark = present | absent | missing
@@ -171,5 +171,32 @@ proof fn everyone_may_have_it(tree: Tree, marks: [Mark]) {
   if tree is :fork(left, right) {
     everyone_may_have_it(left, marks)
     everyone_may_have_it(right, marks)
+  }
+}
+
+// A trait that never changes in one tree never changes in another that's made of its fossils.
+pub proof fn unchanging_in_any_part(whole: Tree, part: Tree, marks: [Mark]) {
+  require every fossil: Int { appearances(part, fossil) <= appearances(whole, fossil) }
+
+  claim minimum(whole, marks) >= 0
+  claim if minimum(whole, marks) == 0 { minimum(part, marks) == 0 }
+
+  free_if_all_agree(whole, marks, false)
+  free_if_all_agree(whole, marks, true)
+  free_if_all_agree(part, marks, false)
+  free_if_all_agree(part, marks, true)
+}
+
+proof fn free_if_all_agree(tree: Tree, marks: [Mark], has: Bool) {
+  claim (least_below(tree, marks, has) == 0) == every fossil: Int {
+    if appearances(tree, fossil) > 0 { not contradicts(marks, fossil, has) }
+  }
+
+  match tree {
+    :tip(fossil) => prove appearances(tree, fossil) > 0
+    :fork(left, right) => {
+      free_if_all_agree(left, marks, has)
+      free_if_all_agree(right, marks, has)
+    }
   }
 }

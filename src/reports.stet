@@ -127,6 +127,11 @@ pub fn hint(game: Game) -> List<Text> {
       < drawer_minimum(game.puzzle.drawer, game.bench.pieces)
   }
 
+  // Over par, it always does.
+  claim if drawer_minimum(game.puzzle.drawer, game.bench.pieces) > game.puzzle.par {
+    result.last() is some(line) and line.starts_with("You can do better")
+  }
+
   chosen = hints.choose(game) else return ["No trait evolves twice.", standing(game)]
   at_par = "a tree at par in which it changes {times(chosen.par_count)}"
 
