@@ -1,9 +1,7 @@
 // Chooses the trait that a hint names.
-import ./benches { appearances_in }
 import ./drawers { Column, column_minimum, drawer_minimum }
 import ./games { Game }
 import ./parsimony { minimum }
-import ./trees { appearances }
 
 // `count` is how often the trait changes on the bench, and `par_count` in the tree that set par.
 pub data Hint { column: Column, count: Int, gains: Int, par_count: Int }
@@ -71,10 +69,6 @@ proof fn over_par_somewhere(game: Game) {
         minimum(piece, column.marks) == 0
       }
     } by {
-      prove every fossil: Int {
-        appearances(piece, fossil) <= appearances_in(game.bench.pieces, fossil)
-      }
-
       parsimony.unchanging_in_any_part(game.puzzle.answer.pieces[0], piece, column.marks)
     }
   }

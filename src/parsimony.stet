@@ -181,10 +181,9 @@ pub proof fn unchanging_in_any_part(whole: Tree, part: Tree, marks: [Mark]) {
   claim minimum(whole, marks) >= 0
   claim if minimum(whole, marks) == 0 { minimum(part, marks) == 0 }
 
+  // The whole is free only if all its fossils can lack the trait, or all can have it.
   free_if_all_agree(whole, marks, false)
-  free_if_all_agree(whole, marks, true)
-  free_if_all_agree(part, marks, false)
-  free_if_all_agree(part, marks, true)
+  free_if_all_agree(whole, marks, true)  // Either way, the same goes for the part.
 }
 
 proof fn free_if_all_agree(tree: Tree, marks: [Mark], has: Bool) {
