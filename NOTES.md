@@ -1,15 +1,5 @@
 # Notes
 
-## Open questions about the spec
-- **Do ages count toward the score?** The spec scores changes alone, so they don't. Ages order the
-  drawer, date each change and give a rough clue. No tree is refused because of them.
-- **What did the first ancestor look like?** The spec doesn't say, so it may have had any traits,
-  at no cost. To assume that it had none would count changes that the fossils don't require.
-- **Does a trait that's gained and then lost "evolve twice"?** Yes: a loss is a change like a gain.
-  A hint prefers a trait that's gained twice, and says "change" if any of the changes is a loss.
-- **What is par?** The score of the tree along which the drawer's creatures were made to evolve.
-  A better tree may exist, which is how par can be beaten.
-
 ## Rules that must always hold
 1. My score is the exact minimum number of changes that my tree needs.
 2. The changes that I'm shown explain my fossils, and there are as many as my score says.
@@ -24,6 +14,13 @@
    changes twice.
 
 ## Other rules
+- Ages don't count toward the score. They order the drawer, date each change and give a rough clue.
+  No tree is refused because of them.
+- The first ancestor's traits are free: it may have had any, at no cost.
+- A loss is a change like a gain, so a trait that's gained and then lost evolves twice. A hint
+  prefers a trait that's gained twice, and says "change" if any of the changes is a loss.
+- Par is the score of the hidden tree, along which the drawer's creatures were made to evolve. A
+  better tree may exist, which is how par can be beaten.
 - Where several histories are equally cheap, one is shown: the root lacks the trait if it can, and
   each change comes as late as it can.
 - A change is dated by the oldest fossil on its limb.
