@@ -1,5 +1,5 @@
 import ./puzzles { Level }
-import ./samples { small_drawer }
+import ./samples { puzzle_with_losses, small_drawer }
 
 test "a tree is drawn with each change on the limb where it happens" {
   bench = Bench.new(4).join(:tip(2), :tip(3)).join(:tip(1), :tip(2)).join(:tip(0), :tip(1))
@@ -13,6 +13,32 @@ test "a tree is drawn with each change on the limb where it happens" {
     "  └─3                    +  +",
     "    └─D Dulcipasser   9  ●  ● +●",
     "                changes  1  1  1",
+  ]
+}
+
+test "a loss is drawn as a minus, at a fork or at a fossil" {
+  puzzle = puzzle_with_losses()
+  expect draw(puzzle.drawer, puzzle.answer) == [
+    "                       age fe be cr",
+    "┌─A Altopluma          220  ●  ●  ·",
+    "1",
+    "│ ┌─B Brumopluma       170  ●  ?  ·",
+    "└─2",
+    "  │ ┌─C Caloraptor     120  ● -·  ●",
+    "  └─3                             +",
+    "    │ ┌─D Dromopteryx   90  ●  ●  ●",
+    "    └─4",
+    "      │ ┌─E Eremodon    50  ·  ●  ●",
+    "      └─5                   -",
+    "        └─F Fulvidraco  10  ·  ● -·",
+    "                   changes  1  1  2",
+  ]
+}
+
+test "the key names each column, and says what each symbol means" {
+  expect key(small_drawer()) == [
+    "fe feathers   sm small body   be beak",
+    "● present   · absent   ? missing from the fossil   + gained   - lost",
   ]
 }
 

@@ -44,6 +44,30 @@ pub fn small_puzzle() -> Puzzle {
   Puzzle.new(:first, 0, small_drawer(), answer)
 }
 
+// Its answer is (A (B (C (D (E F))))). There feathers are lost at a fork, and a beak at a fossil.
+// The first ancestor has both. A crest is gained, so that the two kinds of change appear together.
+pub fn puzzle_with_losses() -> Puzzle {
+  drawer = Drawer {
+    fossils: [
+      Fossil { name: "Altopluma", age: 220 },
+      Fossil { name: "Brumopluma", age: 170 },
+      Fossil { name: "Caloraptor", age: 120 },
+      Fossil { name: "Dromopteryx", age: 90 },
+      Fossil { name: "Eremodon", age: 50 },
+      Fossil { name: "Fulvidraco", age: 10 },
+    ],
+    columns: [
+      Column { kind: :feathers, marks: [:present, :present, :present, :present, :absent, :absent] },
+      Column { kind: :beak, marks: [:present, :missing, :absent, :present, :present, :present] },
+      Column { kind: :crest, marks: [:absent, :absent, :present, :present, :present, :absent] },
+    ],
+  }
+
+  var tree = pair(4, 5)
+  for fossil in reverse 0..4 { tree = :fork(:tip(fossil), tree) }
+  Puzzle.new(:first, 0, drawer, bench_of(tree))
+}
+
 // Builds the tree as a player would, one join at a time.
 pub fn bench_of(tree: Tree) -> Bench {
   var bench = Bench.new(tree.fossils().size)

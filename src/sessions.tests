@@ -1,5 +1,5 @@
 import ./labels
-import ./samples { small_puzzle }
+import ./samples { puzzle_with_losses, small_puzzle }
 
 // Types each line into a new game, and returns the reply to the last.
 fn reply_to(lines: [Str]) -> List<Text> {
@@ -56,6 +56,27 @@ test "each change is listed with its place and its date" {
     "  gained at D Dulcipasser, by 9 million years ago",
     "Score: 3 changes. That's par. You win!",
   ]
+}
+
+test "a loss is listed as lost, after the gain that it follows, and in a hint too" {
+  var game = Game.new(puzzle_with_losses())
+  game.play(game.puzzle.answer)
+  expect respond(edit game, "changes") == :say([
+    "feathers: 1 change",
+    "  lost at fork 5 (E F), by 50 million years ago",
+    "beak: 1 change",
+    "  lost at C Caloraptor, by 120 million years ago",
+    "crest: 2 changes",
+    "  gained at fork 3 (C D E F), by 120 million years ago",
+    "  lost at F Fulvidraco, by 10 million years ago",
+    "Score: 4 changes. That's par. You win!",
+  ])
+  expect respond(edit game, "hint") == :say([
+    "Your tree makes \"crest\" change twice:",
+    "  gained at fork 3 (C D E F), by 120 million years ago",
+    "  lost at F Fulvidraco, by 10 million years ago",
+    "That may be no mistake: there's a tree at par in which it changes twice.",
+  ])
 }
 
 test "a hint names a trait that evolves twice, and says where" {
