@@ -45,6 +45,9 @@ fork 4. A limb goes by a fossil's letter or name, or by a fork's number in the l
   fewer changes, and one has just that many. As many changes are listed as the score counts.
 - A missing trait fits a history either way. A trait that no fossil is seen to lack costs nothing.
 - Every fossil is in your trees exactly once, after any joins, moves, cuts and undos.
+- `undo` brings back your trees exactly as they were before the latest move that you haven't taken
+  back, and does nothing if there's none. A refused move, or a command that only shows something,
+  leaves the game as it was.
 - You win exactly when all the fossils are in one tree, and its score is par or less.
 - Every drawer has a tree that makes par.
 - The trait that's chosen for a hint changes at least twice in your trees, and one is chosen

@@ -17,6 +17,8 @@ pub type Refusal = already_joined | already_loose | already_there | onto_itself
 // Each fossil starts out by itself.
 pub fn Bench.new(fossil_count: Size) -> Bench {
   claim result.fossil_count == fossil_count
+  claim result.pieces.size == fossil_count
+  claim every fossil, piece in result.pieces { piece == :tip(fossil) }
 
   var pieces = List<Tree>()
   for next in 0..fossil_count { pieces.push(:tip(next)) }

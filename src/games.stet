@@ -11,12 +11,18 @@ pub type Game {
   // The bench holds this drawer's fossils, now and after any number of undos.
   claim @bench.fossil_count == @puzzle.drawer.fossils.size
   claim every earlier in @past { earlier.fossil_count == @puzzle.drawer.fossils.size }
+  // Nothing that's done in a game changes its fossils or its par.
+  claim every method { @puzzle == old @puzzle }
 
 pub type Standing = unfinished | over_par | at_par | under_par
 
 pub fn Standing.is_win(self) -> Bool { self is :at_par | :under_par }
 
 pub fn Game.new(take puzzle: Puzzle) -> Game {
+  // The fossils start out loose, with no move to take back.
+  claim result.puzzle == old puzzle and result.past.is_empty()
+  claim result.bench == Bench.new(result.puzzle.drawer.fossils.size)
+
   Game { bench: Bench.new(puzzle.drawer.fossils.size), past: [], puzzle }
 }
 
@@ -43,11 +49,27 @@ pub fn Game.standing(self) -> Standing {
 pub fn Game.play(edit self, take next: Bench) {
   require next.fossil_count == @bench.fossil_count
 
+  claim @bench == old next and @past == old @past + [old @bench]
+
   @past.push(replace(edit @bench, next))
 }
 
 // Returns false if there's no move to take back.
 pub fn Game.undo(edit self) -> Bool {
+  claim result == not (old @past).is_empty()
+  claim if result { @past + [@bench] == old @past } else { self == old self }
+
   @bench = @past.pop() else return false
   true
+}
+
+// The game is just as it was before the move, past and all, so this holds for a run of undos too.
+pub fn undo_takes_back_a_move(game: Game, next: Bench) -> Bool {
+  require next.fossil_count == game.bench.fossil_count
+
+  claim result
+
+  var later = copy game
+  later.play(next)
+  later.undo() and later == game
 }

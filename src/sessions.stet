@@ -20,6 +20,26 @@ pub fn respond(edit game: Game, line: Str) -> Reply {
 }
 
 fn perform(edit game: Game, command: Command) -> Reply {
+  // A refused move changes nothing, so it isn't one to undo. Nor is a command that only looks.
+  claim if fails { game == old game }
+  claim if command is :tree | :look(_) | :changes | :hint | :answer | :help | :quit {
+    game == old game
+  }
+
+  // Each move leaves the bench that it was made on for `undo`, which brings back the latest.
+  claim if succeeds and command is :join(_, _) | :move(_, _) | :cut(_) {
+    game.puzzle == old game.puzzle and game.past == old game.past + [old game.bench]
+  }
+
+  claim if command is :undo {
+    game.puzzle == old game.puzzle
+      and if (old game.past).is_empty() {
+        game == old game
+      } else {
+        game.past + [game.bench] == old game.past
+      }
+  }
+
   :say(match command {
     :join(a, b) => play(edit game, game.bench.join(a, b))
     :move(limb, target) => play(edit game, game.bench.regraft(limb, target))
