@@ -42,7 +42,10 @@ fork 4. A limb goes by a fossil's letter or name, or by a fork's number in the l
 
 ## What's proved
 - The score is the exact minimum for your tree: for each trait, no history that fits the fossils has
-  fewer changes, and one has just that many. As many changes are listed as the score counts.
+  fewer changes, and one has just that many.
+- The changes that are worked out explain the fossils, and there are as many as the score counts.
+  Each is on a limb of your trees. Follow them from the first ancestor, and nothing gains a trait
+  that it had or loses one that it lacked, and each fossil ends up with what it's seen to have.
 - A missing trait fits a history either way. A trait that no fossil is seen to lack costs nothing.
 - Every fossil is in your trees exactly once, after any joins, moves, cuts and undos.
 - `undo` brings back your trees exactly as they were before the latest move that you haven't taken

@@ -1,6 +1,8 @@
 // The workbench, where the fossils lie in one or more separate trees. Each move returns a new
 // Bench, so a refused move changes nothing.
-import ./trees { Tree, appearances }
+part proofs/benches
+
+import ./trees { Tree, appearances, has_limb, has_no_repeats, top_fossil }
 
 pub type Bench { pub readonly fossil_count: Int, pub readonly pieces: List<Tree> }
   // Every fossil appears once, and nothing else appears.
@@ -9,7 +11,14 @@ pub type Bench { pub readonly fossil_count: Int, pub readonly pieces: List<Tree>
   }
 
 pub spec fn appearances_in(pieces: [Tree], fossil: Int) -> Int {
+  claim result >= 0
+  claim every piece in pieces { appearances(piece, fossil) <= result }
+
   pieces.sum(piece => appearances(piece, fossil))
+}
+
+pub spec fn has_limb_in(pieces: [Tree], limb: Tree) -> Bool {
+  any piece in pieces { has_limb(piece, limb) }
 }
 
 pub type Refusal = already_joined | already_loose | already_there | onto_itself

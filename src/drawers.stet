@@ -1,5 +1,6 @@
 // A drawer of fossils, and what a player's trees cost for their traits.
-import ./parsimony { Change, Mark, minimum }
+import ./benches { appearances_in, has_limb_in }
+import ./parsimony { Change, Mark, changes_explain, minimum }
 import ./trees { Tree }
 
 // The code heads the trait's column. Traits of birds arise on the line that leads to the sparrow.
@@ -46,10 +47,30 @@ pub spec fn drawer_minimum(drawer: Drawer, pieces: [Tree]) -> Int {
 
 // Where this trait changes in the trees.
 pub fn Column.changes(self, pieces: [Tree]) -> List<Change> {
+  proved require every fossil: Int { appearances_in(pieces, fossil) <= 1 }
+
   claim result.size == column_minimum(self, pieces)
 
+  // Each change is on a limb of the trees, and together they explain the fossils in every tree.
+  claim every change in result { has_limb_in(pieces, change.limb) }
+  claim every piece in pieces { changes_explain(result, piece, @marks) }
+
   var found = List<Change>()
-  for piece in pieces { found.append(parsimony.changes(piece, @marks)) }
+  for at, piece in pieces {
+    invariant found.size == column_minimum(self, pieces[..at])
+    invariant every change in found { has_limb_in(pieces[..at], change.limb) }
+    invariant every earlier in pieces[..at] { changes_explain(found, earlier, @marks) }
+
+    own = parsimony.changes(piece, @marks)
+    proof benches.pieces_are_distinct(pieces, at)
+    proof parsimony.explain_with_others(own, found, [], piece, @marks)
+    prove every earlier in pieces[..at] { changes_explain(found + own, earlier, @marks) } by {
+      parsimony.explain_with_others(found, [], own, earlier, @marks)
+    }
+
+    found.append(own)
+  }
+
   found
 }
 

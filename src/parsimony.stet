@@ -1,5 +1,7 @@
 // The fewest changes of one trait that a tree requires, by Sankoff's method.
-import ./trees { Tree, appearances }
+part proofs/parsimony
+
+import ./trees { Tree, appearances, has_limb, has_no_repeats }
 
 // What a fossil shows of one trait. `missing` means that the part wasn't preserved.
 pub type Mark = present | absent | missing
@@ -136,8 +138,34 @@ pub fn fewest_changes(tree: Tree, marks: [Mark]) -> Int {
 // The trait is gained or lost on the stem that leads to `limb`.
 pub data Change { limb: Tree, is_gain: Bool }
 
+// Reads the changes as a player would, from a parent that had `inherited` out to each tip. Nothing
+// gains what it had already or loses what it lacked, and no fossil is contradicted.
+pub spec fn leads_to_fossils(
+  changes: [Change],
+  limb: Tree,
+  marks: [Mark],
+  inherited: Bool,
+) -> Bool {
+  is_gained = changes.has(Change { limb, is_gain: true })
+  is_lost = changes.has(Change { limb, is_gain: false })
+  if (is_gained and inherited) or (is_lost and not inherited) { return false }
+
+  has = is_gained or (inherited and not is_lost)
+  match limb {
+    :tip(fossil) => not contradicts(marks, fossil, has)
+    :fork(left, right) =>
+      leads_to_fossils(changes, left, marks, has) and leads_to_fossils(changes, right, marks, has)
+  }
+}
+
+// The first ancestor may have had the trait or not.
+pub spec fn changes_explain(changes: [Change], tree: Tree, marks: [Mark]) -> Bool {
+  leads_to_fossils(changes, tree, marks, false) or leads_to_fossils(changes, tree, marks, true)
+}
+
 fn changes_along(tree: Tree, history: History, inherited: Bool) -> List<Change> {
   claim result.size == changes_below(history, inherited)
+  claim result == listed(tree, history, inherited)
 
   has = history.has_trait()
   own: List<Change> = if has == inherited { [] } else { [Change { limb: tree, is_gain: has }] }
@@ -149,8 +177,14 @@ fn changes_along(tree: Tree, history: History, inherited: Bool) -> List<Change> 
 // Where the changes of the cheapest history happen, with each ancestor before its descendants.
 pub fn changes(tree: Tree, marks: [Mark]) -> List<Change> {
   claim result.size == minimum(tree, marks)
+  claim every change in result { has_limb(tree, change.limb) }
+  claim if has_no_repeats(tree) { changes_explain(result, tree, marks) }
 
   history = cheapest_history(tree, marks)
+  proof if has_no_repeats(tree) {
+    listing_leads_to_fossils(tree, history, marks, history.has_trait())
+  }
+
   changes_along(tree, history, history.has_trait())
 }
 

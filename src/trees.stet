@@ -1,5 +1,6 @@
 // Family trees. Each tip is a fossil, known by its position in the drawer. A limb is any part of a
 // tree from one tip or fork outward, and is itself a Tree.
+part proofs/trees
 
 pub type Tree = tip(Int) | fork(Tree, Tree)
 
@@ -13,8 +14,33 @@ pub spec fn appearances(tree: Tree, fossil: Int) -> Int {
   }
 }
 
+pub spec fn has_no_repeats(tree: Tree) -> Bool {
+  every fossil: Int { appearances(tree, fossil) <= 1 }
+}
+
+pub spec fn tip_count(tree: Tree) -> Int {
+  claim result >= 1
+
+  if tree is :fork(left, right) { tip_count(left) + tip_count(right) } else { 1 }
+}
+
+// The limb is the tree itself, or is somewhere in it, whole.
+pub spec fn has_limb(tree: Tree, limb: Tree) -> Bool {
+  claim if result { tip_count(limb) <= tip_count(tree) }
+  claim if result {
+    every fossil: Int { appearances(limb, fossil) <= appearances(tree, fossil) }
+  }
+
+  tree == limb or (tree is :fork(left, right) and (has_limb(left, limb) or has_limb(right, limb)))
+}
+
 // The drawer is in order of age, so this is the lowest position.
 pub fn Tree.oldest_fossil(self) -> Int {
+  claim appearances(self, result) > 0
+  claim every fossil: Int {
+    if appearances(self, fossil) > 0 { result <= fossil }
+  }
+
   match self {
     :tip(fossil) => fossil
     :fork(left, right) => min(left.oldest_fossil(), right.oldest_fossil())
@@ -44,6 +70,8 @@ pub fn Tree.limbs(self) -> List<Tree> {
 }
 
 pub fn Tree.holds(self, limb: Tree) -> Bool {
+  claim result == has_limb(self, limb)
+
   self == limb or (self is :fork(left, right) and (left.holds(limb) or right.holds(limb)))
 }
 

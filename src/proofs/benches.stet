@@ -1,0 +1,32 @@
+// Lemmas about the pieces on a bench.
+part of benches
+
+proof fn holds_the_fossils_of_its_limbs(pieces: [Tree], limb: Tree, fossil: Int) {
+  claim if has_limb_in(pieces, limb) { appearances(limb, fossil) <= appearances_in(pieces, fossil) }
+
+  if pieces.first_where(piece => has_limb(piece, limb)) is some(piece) {
+    prove appearances(limb, fossil) <= appearances(piece, fossil)
+  }
+}
+
+// If no fossil is repeated, a piece has no limb in common with those before it.
+pub proof fn pieces_are_distinct(pieces: [Tree], at: Int) {
+  require 0 <= at < pieces.size and every fossil: Int { appearances_in(pieces, fossil) <= 1 }
+
+  claim has_no_repeats(pieces[at])
+  claim every limb: Tree {
+    not (has_limb(pieces[at], limb) and has_limb_in(pieces[..at], limb))
+  }
+
+  prove every fossil: Int {
+    appearances_in(pieces[..at], fossil) + appearances(pieces[at], fossil)
+      <= appearances_in(pieces, fossil)
+  }
+
+  prove every limb: Tree {
+    not (has_limb(pieces[at], limb) and has_limb_in(pieces[..at], limb))
+  } by {
+    prove appearances_in(pieces, top_fossil(limb)) <= 1
+    holds_the_fossils_of_its_limbs(pieces[..at], limb, top_fossil(limb))
+  }
+}

@@ -1,0 +1,31 @@
+// Lemmas about the limbs of a tree.
+part of trees
+
+// Every limb has a fossil, and this names one for a proof to follow.
+pub spec fn top_fossil(limb: Tree) -> Int {
+  claim appearances(limb, result) > 0
+  claim Int.min_value() <= result <= Int.max_value()
+
+  match limb {
+    :tip(fossil) => fossil
+    :fork(upper, _) => top_fossil(upper)
+  }
+}
+
+// If no fossil is repeated then no limb is, so a limb names just one place in the tree.
+pub proof fn limbs_are_distinct(left: Tree, right: Tree) {
+  require has_no_repeats(:fork(left, right))
+
+  claim has_no_repeats(left) and has_no_repeats(right)
+  claim not has_limb(left, :fork(left, right)) and not has_limb(right, :fork(left, right))
+  claim every limb: Tree { not (has_limb(left, limb) and has_limb(right, limb)) }
+
+  prove every fossil: Int {
+    appearances(:fork(left, right), fossil)
+      == appearances(left, fossil) + appearances(right, fossil)
+  }
+
+  prove every limb: Tree { not (has_limb(left, limb) and has_limb(right, limb)) } by {
+    prove appearances(:fork(left, right), top_fossil(limb)) <= 1
+  }
+}
