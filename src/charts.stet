@@ -3,8 +3,8 @@
 import ./benches { Bench }
 import ./drawers { Column, Drawer }
 import ./labels
-import ./parsimony { Change, Mark }
-import ./trees { Tree }
+import ./parsimony { Change, Mark, changes_explain }
+import ./trees { Tree, has_limb }
 
 const page_width = 80
 const age_width = 4
@@ -20,6 +20,14 @@ data Row { limb: Tree, branches: Text }
 
 // The three texts go before the rows above the limb's own row, before that row, and below it.
 fn rows_of(limb: Tree, above: Str, level: Str, below: Str) -> List<Row> {
+  // Every limb gets a row, and nothing else does.
+  claim every row in result { has_limb(limb, row.limb) }
+  claim every part: Tree {
+    if has_limb(limb, part) {
+      any row in result { row.limb == part }
+    }
+  }
+
   own = Row { limb, branches: level }
   :fork(upper, lower) = limb else return [own]
   rows_of(upper, "{above}  ", "{above}┌─", "{above}│ ")
@@ -35,6 +43,18 @@ fn Row.label(self, drawer: Drawer, bench: Bench) -> Text {
 }
 
 fn cell(limb: Tree, column: Column, changes: [Change]) -> Text {
+  proved require changes_explain(changes, limb, column.marks)
+
+  claim result.starts_with("+") == changes.has(Change { limb, is_gain: true })
+  claim result.starts_with("-") == changes.has(Change { limb, is_gain: false })
+
+  // What's missing from a fossil is never drawn as absent.
+  claim if limb is :tip(fossil) {
+    result.ends_with("●") == (column.marks[fossil] == :present)
+      and result.ends_with("·") == (column.marks[fossil] == :absent)
+      and result.ends_with("?") == (column.marks[fossil] == :missing)
+  }
+
   sign = match changes.first_where(change => change.limb == limb) {
     some(change) => if change.is_gain { "+" } else { "-" }
     none => ""
@@ -60,6 +80,12 @@ pub fn draw(drawer: Drawer, bench: Bench) -> List<Text> {
     // A blank line sets each tree apart, but loose fossils stay together.
     if at > 0 and (rows.size > 1 or pieces[at - 1].size > 1) { lines.push("") }
     for row in rows {
+      prove every i, column in drawer.columns {
+        changes_explain(changes[i], row.limb, column.marks)
+      } by {
+        parsimony.explain_each_limb(changes[i], bench.pieces[at], row.limb, column.marks)
+      }
+
       age = if row.limb is :tip(fossil) { "{drawer.fossils[fossil].age}" } else { "" }
       cells = List.filled_by(changes.size, i => cell(row.limb, drawer.columns[i], changes[i]))
       lines.push(line(row.label(drawer, bench).pad_end(width) + age.pad_start(age_width), cells))

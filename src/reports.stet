@@ -92,6 +92,15 @@ pub fn fossil_label(drawer: Drawer, fossil: Int) -> List<Text> {
 
 // A change on a limb's stem came before every fossil on that limb, which dates it.
 fn change_lines(game: Game, column: Column) -> List<Text> {
+  // Each change gets a line, which says which kind it is and names its limb.
+  claim result.size == column.changes(game.bench.pieces).size
+  claim every at, change in column.changes(game.bench.pieces) {
+    place = labels.describe(game.puzzle.drawer, game.bench, change.limb)
+    result[at].starts_with(
+      if change.is_gain { "  gained at {place}," } else { "  lost at {place}," }
+    )
+  }
+
   drawer = game.puzzle.drawer
   column.changes(game.bench.pieces).map(change => {
     what = if change.is_gain { "gained" } else { "lost" }

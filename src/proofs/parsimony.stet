@@ -68,3 +68,14 @@ proof fn listing_leads_to_fossils(tree: Tree, history: History, marks: [Mark], i
     other_limbs_are_ignored(listed(right, right_past, has), all, right, marks, has)
   }
 }
+
+pub proof fn explain_each_limb(changes: [Change], tree: Tree, limb: Tree, marks: [Mark]) {
+  claim if changes_explain(changes, tree, marks) and has_limb(tree, limb) {
+    changes_explain(changes, limb, marks)
+  }
+
+  if tree is :fork(left, right) {
+    explain_each_limb(changes, left, limb, marks)
+    explain_each_limb(changes, right, limb, marks)
+  }
+}
