@@ -48,6 +48,10 @@ fork 4. A limb goes by a fossil's letter or name, or by a fork's number in the l
   that it had or loses one that it lacked, and each fossil ends up with what it's seen to have.
 - A missing trait fits a history either way. A trait that no fossil is seen to lack costs nothing.
 - Every fossil is in your trees exactly once, after any joins, moves, cuts and undos.
+- A move puts the limb where you asked, whole. `join` makes the two trees the two sides of a new
+  one, `cut` leaves the limb as a tree of its own, and `move X Y` makes X the closest relative of Y,
+  or of the rest of Y if X was a part of it. A move is refused only if it's impossible or the limb
+  is there already.
 - `undo` brings back your trees exactly as they were before the latest move that you haven't taken
   back, and does nothing if there's none. A refused move, or a command that only shows something,
   leaves the game as it was.
@@ -60,8 +64,8 @@ fork 4. A limb goes by a fossil's letter or name, or by a fork's number in the l
   the fossils, has fewer changes than you have now.
 
 ## What's only tested
-- That each change is shown on the right limb, with the right date, and that a move puts the limb
-  where you asked and disturbs nothing else.
+- That each change is shown in the right row and column, with the right date, and that a move
+  disturbs nothing else.
 - The rest of a hint's words, including which other last line you get at par or under.
 - Reading commands, and all else that's printed. test/play_by_sight.py plays the built game from its
   output alone, and checks each score and verdict by another method.

@@ -2,7 +2,7 @@
 // Bench, so a refused move changes nothing.
 part proofs/benches
 
-import ./trees { Tree, appearances, has_limb, has_no_repeats, top_fossil }
+import ./trees { Tree, appearances, has_limb, has_no_repeats, has_sisters, is_fork_of, top_fossil }
 
 pub type Bench { pub readonly fossil_count: Int, pub readonly pieces: List<Tree> }
   // Every fossil appears once, and nothing else appears.
@@ -19,6 +19,20 @@ pub spec fn appearances_in(pieces: [Tree], fossil: Int) -> Int {
 
 pub spec fn has_limb_in(pieces: [Tree], limb: Tree) -> Bool {
   any piece in pieces { has_limb(piece, limb) }
+}
+
+pub spec fn has_sisters_in(pieces: [Tree], a: Tree, b: Tree) -> Bool {
+  any piece in pieces { has_sisters(piece, a, b) }
+}
+
+// The limb's closest relative is the target, or the rest of the target if it was a part of that.
+pub spec fn is_beside(pieces: [Tree], limb: Tree, target: Tree) -> Bool {
+  if not has_limb(target, limb) { return has_sisters_in(pieces, limb, target) }
+  any rest: Tree {
+    has_sisters_in(pieces, limb, rest) and every fossil: Int {
+      appearances(rest, fossil) == appearances(target, fossil) - appearances(limb, fossil)
+    }
+  }
 }
 
 pub type Refusal = already_joined | already_loose | already_there | onto_itself
@@ -55,6 +69,7 @@ fn position_of(pieces: [Tree], limb: Tree) -> Int {
 
 // Keeps the pieces in order of age, so that two benches with the same trees are equal.
 fn add_piece(edit pieces: List<Tree>, piece: Tree) {
+  claim pieces.has(piece) and every other in old pieces { pieces.has(other) }
   claim every fossil: Int {
     appearances_in(pieces, fossil)
       == appearances_in(old pieces, fossil) + appearances(piece, fossil)
@@ -64,6 +79,7 @@ fn add_piece(edit pieces: List<Tree>, piece: Tree) {
 }
 
 fn remove_limb(edit pieces: List<Tree>, limb: Tree) {
+  claim every piece in old pieces { has_limb(piece, limb) or pieces.has(piece) }
   claim every fossil: Int {
     appearances_in(pieces, fossil) == appearances_in(old pieces, fossil) - appearances(limb, fossil)
   }
@@ -76,14 +92,42 @@ fn remove_limb(edit pieces: List<Tree>, limb: Tree) {
 pub fn Bench.join(self, a: Tree, b: Tree) -> Bench {
   claim if succeeds { result.fossil_count == @fossil_count }
 
+  // It's refused only if there's nothing to join.
+  claim fails == any piece in @pieces { has_limb(piece, a) and has_limb(piece, b) }
+  claim if fails { fails :already_joined }
+
+  // The two trees become the two sides of a new one.
+  claim if succeeds {
+    every one in @pieces {
+      every other in @pieces {
+        if has_limb(one, a) and has_limb(other, b) {
+          any piece in result.pieces { is_fork_of(piece, one, other) }
+        }
+      }
+    }
+  }
+
+  proof a_limb_is_in_one_piece(@pieces, a)
   first = @pieces[position_of(@pieces, a)]
   if first.holds(b) { fail Refusal.already_joined }
-  @regraft(@pieces[position_of(@pieces, b)], first)
+  second = @pieces[position_of(@pieces, b)]
+  proof trees.has_the_limbs_of_its_limbs(first, second, b)
+  proof trees.has_the_limbs_of_its_limbs(second, first, a)
+  proof a_limb_is_in_one_piece(@pieces, b)
+  prove every piece in @pieces { not has_sisters(piece, second, first) } by {
+    trees.has_the_limbs_of_its_limbs(piece, :fork(first, second), a)
+    trees.has_the_limbs_of_its_limbs(piece, :fork(first, second), b)
+    trees.has_the_limbs_of_its_limbs(piece, :fork(second, first), a)
+    trees.has_the_limbs_of_its_limbs(piece, :fork(second, first), b)
+  }
+
+  @regraft(second, first)
 }
 
 // Cuts the limb off, and leaves it on the bench as a tree of its own.
 pub fn Bench.cut(self, limb: Tree) -> Bench {
   claim if succeeds { result.fossil_count == @fossil_count }
+  claim if @pieces.has(limb) { fails :already_loose } else { succeeds and result.pieces.has(limb) }
 
   if @pieces.has(limb) { fail Refusal.already_loose }
   var pieces = copy @pieces
@@ -96,6 +140,19 @@ pub fn Bench.cut(self, limb: Tree) -> Bench {
 pub fn Bench.regraft(self, limb: Tree, target: Tree) -> Bench {
   claim if succeeds { result.fossil_count == @fossil_count }
 
+  // It's refused only if it's impossible, or if the limb is there already.
+  claim (fails :onto_itself) == has_limb(limb, target)
+  claim if fails and not has_limb(limb, target) {
+    fails :already_there and is_beside(@pieces, limb, target)
+  }
+
+  claim if succeeds { is_beside(result.pieces, limb, target) and result != self }
+
+  // If the target is a whole tree, the new fork is its root.
+  claim if succeeds and @pieces.has(target) and not has_limb(target, limb) {
+    any piece in result.pieces { is_fork_of(piece, limb, target) }
+  }
+
   if limb.holds(target) { fail Refusal.onto_itself }
 
   // If the limb is a part of the target, it goes beside what's left of that.
@@ -107,8 +164,10 @@ pub fn Bench.regraft(self, limb: Tree, target: Tree) -> Bench {
 
   var pieces = copy @pieces
   remove_limb(edit pieces, limb)
+  proof a_limb_is_in_one_piece(pieces, sister)
   host = pieces.remove(position_of(pieces, sister))
   add_piece(edit pieces, host.with_graft(limb, sister))
+  prove has_sisters_in(pieces, limb, sister)
   if pieces == @pieces { fail Refusal.already_there }
   Bench { fossil_count: @fossil_count, pieces }
 }

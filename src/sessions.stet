@@ -26,6 +26,23 @@ fn perform(edit game: Game, command: Command) -> Reply {
     game == old game
   }
 
+  // Each move is made, or refused, as the bench decides.
+  spec bench = old game.bench
+  claim match command {
+    :join(a, b) => if bench.join(a, b) returns next {
+      succeeds and game.bench == next
+    } else {
+      fails
+    }
+    :move(limb, target) => if bench.regraft(limb, target) returns next {
+      succeeds and game.bench == next
+    } else {
+      fails
+    }
+    :cut(limb) => if bench.cut(limb) returns next { succeeds and game.bench == next } else { fails }
+    else => succeeds
+  }
+
   // Each move leaves the bench that it was made on for `undo`, which brings back the latest.
   claim if succeeds and command is :join(_, _) | :move(_, _) | :cut(_) {
     game.puzzle == old game.puzzle and game.past == old game.past + [old game.bench]

@@ -34,6 +34,16 @@ pub spec fn has_limb(tree: Tree, limb: Tree) -> Bool {
   tree == limb or (tree is :fork(left, right) and (has_limb(left, limb) or has_limb(right, limb)))
 }
 
+// The two limbs are the two sides of the fork, in either order.
+pub spec fn is_fork_of(fork: Tree, a: Tree, b: Tree) -> Bool {
+  fork == :fork(a, b) or fork == :fork(b, a)
+}
+
+// Both limbs are in the tree, whole, and each is the other's closest relative.
+pub spec fn has_sisters(tree: Tree, a: Tree, b: Tree) -> Bool {
+  has_limb(tree, :fork(a, b)) or has_limb(tree, :fork(b, a))
+}
+
 // The drawer is in order of age, so this is the lowest position.
 pub fn Tree.oldest_fossil(self) -> Int {
   claim appearances(self, result) > 0
@@ -49,6 +59,7 @@ pub fn Tree.oldest_fossil(self) -> Int {
 
 // Puts the older side first, so that two trees with the same relationships are equal.
 pub fn joined(take a: Tree, take b: Tree) -> Tree {
+  claim is_fork_of(result, old a, old b)
   claim every fossil: Int {
     appearances(result, fossil) == appearances(old a, fossil) + appearances(old b, fossil)
   }
@@ -77,6 +88,7 @@ pub fn Tree.holds(self, limb: Tree) -> Bool {
 
 // What's left when the limb is cut off, which is none if the limb is the whole tree.
 pub fn Tree.without(self, limb: Tree) -> Tree? {
+  claim (result is none) == (self == limb)
   claim every fossil: Int {
     appearances(self, fossil) - appearances(limb, fossil)
       == if result is some(rest) { appearances(rest, fossil) } else { 0 }
@@ -93,6 +105,8 @@ pub fn Tree.without(self, limb: Tree) -> Tree? {
 
 // Adds a fork above `sister`, with the new limb on its other side.
 pub fn Tree.with_graft(self, take limb: Tree, sister: Tree) -> Tree {
+  claim has_sisters(result, old limb, sister)
+  claim if self == sister { is_fork_of(result, old limb, sister) }
   claim every fossil: Int {
     appearances(result, fossil) == appearances(self, fossil) + appearances(old limb, fossil)
   }

@@ -30,3 +30,19 @@ pub proof fn pieces_are_distinct(pieces: [Tree], at: Int) {
     holds_the_fossils_of_its_limbs(pieces[..at], limb, top_fossil(limb))
   }
 }
+
+proof fn a_limb_is_in_one_piece(pieces: [Tree], limb: Tree) {
+  require every fossil: Int { appearances_in(pieces, fossil) <= 1 }
+
+  claim every i, first in pieces {
+    every j, second in pieces {
+      if has_limb(first, limb) and has_limb(second, limb) { i == j }
+    }
+  }
+
+  prove every at in 0..pieces.size {
+    not (has_limb(pieces[at], limb) and has_limb_in(pieces[..at], limb))
+  } by {
+    pieces_are_distinct(pieces, at)
+  }
+}

@@ -29,3 +29,12 @@ pub proof fn limbs_are_distinct(left: Tree, right: Tree) {
     prove appearances(:fork(left, right), top_fossil(limb)) <= 1
   }
 }
+
+pub proof fn has_the_limbs_of_its_limbs(tree: Tree, limb: Tree, twig: Tree) {
+  claim if has_limb(tree, limb) and has_limb(limb, twig) { has_limb(tree, twig) }
+
+  if tree is :fork(left, right) {
+    has_the_limbs_of_its_limbs(left, limb, twig)
+    has_the_limbs_of_its_limbs(right, limb, twig)
+  }
+}
