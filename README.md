@@ -52,6 +52,8 @@ fork 4. A limb goes by a fossil's letter or name, or by a fork's number in the l
   one, `cut` leaves the limb as a tree of its own, and `move X Y` makes X the closest relative of Y,
   or of the rest of Y if X was a part of it. A move is refused only if it's impossible or the limb
   is there already.
+- A move disturbs nothing else. The fossils outside a moved or cut limb are related to one another
+  just as they were, and a join leaves every other tree alone.
 - `undo` brings back your trees exactly as they were before the latest move that you haven't taken
   back, and does nothing if there's none. A refused move, or a command that only shows something,
   leaves the game as it was.
@@ -64,8 +66,7 @@ fork 4. A limb goes by a fossil's letter or name, or by a fork's number in the l
   the fossils, has fewer changes than you have now.
 
 ## What's only tested
-- That each change is shown in the right row and column, with the right date, and that a move
-  disturbs nothing else.
+- That each change is shown in the right row and column, with the right date.
 - The rest of a hint's words, including which other last line you get at par or under.
 - Reading commands, and all else that's printed. test/play_by_sight.py plays the built game from its
   output alone, and checks each score and verdict by another method.

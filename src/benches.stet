@@ -2,7 +2,7 @@
 // Bench, so a refused move changes nothing.
 part proofs/benches
 
-import ./trees { Tree, appearances, has_limb, has_no_repeats, has_sisters, is_fork_of, top_fossil }
+import ./trees { Kinship, Tree, appearances, has_limb, has_sisters, is_clear_of, is_fork_of }
 
 pub type Bench { pub readonly fossil_count: Int, pub readonly pieces: List<Tree> }
   // Every fossil appears once, and nothing else appears.
@@ -31,6 +31,19 @@ pub spec fn is_beside(pieces: [Tree], limb: Tree, target: Tree) -> Bool {
   any rest: Tree {
     has_sisters_in(pieces, limb, rest) and every fossil: Int {
       appearances(rest, fossil) == appearances(target, fossil) - appearances(limb, fossil)
+    }
+  }
+}
+
+pub spec fn shows_kinship_in(pieces: [Tree], kinship: Kinship) -> Bool {
+  any piece in pieces { trees.shows_kinship(piece, kinship) }
+}
+
+// The fossils that aren't on the limb are related to one another just as they were.
+pub spec fn differs_only_in(after: [Tree], before: [Tree], limb: Tree) -> Bool {
+  every kinship: Kinship {
+    if is_clear_of(kinship, limb) {
+      shows_kinship_in(after, kinship) == shows_kinship_in(before, kinship)
     }
   }
 }
@@ -70,6 +83,11 @@ fn position_of(pieces: [Tree], limb: Tree) -> Int {
 // Keeps the pieces in order of age, so that two benches with the same trees are equal.
 fn add_piece(edit pieces: List<Tree>, piece: Tree) {
   claim pieces.has(piece) and every other in old pieces { pieces.has(other) }
+  claim every kinship: Kinship {
+    shows_kinship_in(pieces, kinship)
+      == (shows_kinship_in(old pieces, kinship) or trees.shows_kinship(piece, kinship))
+  }
+
   claim every fossil: Int {
     appearances_in(pieces, fossil)
       == appearances_in(old pieces, fossil) + appearances(piece, fossil)
@@ -80,6 +98,7 @@ fn add_piece(edit pieces: List<Tree>, piece: Tree) {
 
 fn remove_limb(edit pieces: List<Tree>, limb: Tree) {
   claim every piece in old pieces { has_limb(piece, limb) or pieces.has(piece) }
+  claim differs_only_in(pieces, old pieces, limb)
   claim every fossil: Int {
     appearances_in(pieces, fossil) == appearances_in(old pieces, fossil) - appearances(limb, fossil)
   }
@@ -107,6 +126,13 @@ pub fn Bench.join(self, a: Tree, b: Tree) -> Bench {
     }
   }
 
+  // Every other tree stays as it is.
+  claim if succeeds {
+    every piece in @pieces {
+      has_limb(piece, a) or has_limb(piece, b) or result.pieces.has(piece)
+    }
+  }
+
   proof a_limb_is_in_one_piece(@pieces, a)
   first = @pieces[position_of(@pieces, a)]
   if first.holds(b) { fail Refusal.already_joined }
@@ -121,6 +147,12 @@ pub fn Bench.join(self, a: Tree, b: Tree) -> Bench {
     trees.has_the_limbs_of_its_limbs(piece, :fork(second, first), b)
   }
 
+  prove every piece in @pieces {
+    if has_limb(piece, second) { has_limb(piece, b) }
+  } by {
+    trees.has_the_limbs_of_its_limbs(piece, second, b)
+  }
+
   @regraft(second, first)
 }
 
@@ -128,6 +160,7 @@ pub fn Bench.join(self, a: Tree, b: Tree) -> Bench {
 pub fn Bench.cut(self, limb: Tree) -> Bench {
   claim if succeeds { result.fossil_count == @fossil_count }
   claim if @pieces.has(limb) { fails :already_loose } else { succeeds and result.pieces.has(limb) }
+  claim if succeeds { differs_only_in(result.pieces, @pieces, limb) }
 
   if @pieces.has(limb) { fail Refusal.already_loose }
   var pieces = copy @pieces
@@ -147,10 +180,14 @@ pub fn Bench.regraft(self, limb: Tree, target: Tree) -> Bench {
   }
 
   claim if succeeds { is_beside(result.pieces, limb, target) and result != self }
+  claim if succeeds { differs_only_in(result.pieces, @pieces, limb) }
 
-  // If the target is a whole tree, the new fork is its root.
+  // If the target is a whole tree, the new fork is its root, and trees with neither stay as they
+  // are.
   claim if succeeds and @pieces.has(target) and not has_limb(target, limb) {
-    any piece in result.pieces { is_fork_of(piece, limb, target) }
+    (any piece in result.pieces { is_fork_of(piece, limb, target) }) and every piece in @pieces {
+      piece == target or has_limb(piece, limb) or result.pieces.has(piece)
+    }
   }
 
   if limb.holds(target) { fail Refusal.onto_itself }

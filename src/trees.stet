@@ -44,6 +44,28 @@ pub spec fn has_sisters(tree: Tree, a: Tree, b: Tree) -> Bool {
   has_limb(tree, :fork(a, b)) or has_limb(tree, :fork(b, a))
 }
 
+// One statement about kinship: fossils `a` and `b` are on a limb that `outsider` isn't on. A tree
+// is settled by which of these are true. With an outsider that's no fossil, it says that they're
+// joined.
+pub data Kinship { a: Int, b: Int, outsider: Int }
+
+pub spec fn shows_kinship(tree: Tree, kinship: Kinship) -> Bool {
+  claim if result { appearances(tree, kinship.a) > 0 }
+
+  (appearances(tree, kinship.a) > 0
+      and appearances(tree, kinship.b) > 0
+      and appearances(tree, kinship.outsider) == 0)
+    or (tree is :fork(left, right)
+      and (shows_kinship(left, kinship) or shows_kinship(right, kinship)))
+}
+
+// None of the three fossils is on the limb.
+pub spec fn is_clear_of(kinship: Kinship, limb: Tree) -> Bool {
+  appearances(limb, kinship.a) == 0
+    and appearances(limb, kinship.b) == 0
+    and appearances(limb, kinship.outsider) == 0
+}
+
 // The drawer is in order of age, so this is the lowest position.
 pub fn Tree.oldest_fossil(self) -> Int {
   claim appearances(self, result) > 0
@@ -89,6 +111,12 @@ pub fn Tree.holds(self, limb: Tree) -> Bool {
 // What's left when the limb is cut off, which is none if the limb is the whole tree.
 pub fn Tree.without(self, limb: Tree) -> Tree? {
   claim (result is none) == (self == limb)
+  claim every kinship: Kinship {
+    if is_clear_of(kinship, limb) {
+      shows_kinship(self, kinship) == (result is some(rest) and shows_kinship(rest, kinship))
+    }
+  }
+
   claim every fossil: Int {
     appearances(self, fossil) - appearances(limb, fossil)
       == if result is some(rest) { appearances(rest, fossil) } else { 0 }
@@ -107,6 +135,12 @@ pub fn Tree.without(self, limb: Tree) -> Tree? {
 pub fn Tree.with_graft(self, take limb: Tree, sister: Tree) -> Tree {
   claim has_sisters(result, old limb, sister)
   claim if self == sister { is_fork_of(result, old limb, sister) }
+  claim every kinship: Kinship {
+    if is_clear_of(kinship, old limb) {
+      shows_kinship(result, kinship) == shows_kinship(self, kinship)
+    }
+  }
+
   claim every fossil: Int {
     appearances(result, fossil) == appearances(self, fossil) + appearances(old limb, fossil)
   }

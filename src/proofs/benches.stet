@@ -13,7 +13,7 @@ proof fn holds_the_fossils_of_its_limbs(pieces: [Tree], limb: Tree, fossil: Int)
 pub proof fn pieces_are_distinct(pieces: [Tree], at: Int) {
   require 0 <= at < pieces.size and every fossil: Int { appearances_in(pieces, fossil) <= 1 }
 
-  claim has_no_repeats(pieces[at])
+  claim trees.has_no_repeats(pieces[at])
   claim every limb: Tree {
     not (has_limb(pieces[at], limb) and has_limb_in(pieces[..at], limb))
   }
@@ -26,8 +26,8 @@ pub proof fn pieces_are_distinct(pieces: [Tree], at: Int) {
   prove every limb: Tree {
     not (has_limb(pieces[at], limb) and has_limb_in(pieces[..at], limb))
   } by {
-    prove appearances_in(pieces, top_fossil(limb)) <= 1
-    holds_the_fossils_of_its_limbs(pieces[..at], limb, top_fossil(limb))
+    prove appearances_in(pieces, trees.top_fossil(limb)) <= 1
+    holds_the_fossils_of_its_limbs(pieces[..at], limb, trees.top_fossil(limb))
   }
 }
 
