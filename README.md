@@ -46,7 +46,8 @@ fork 4. A limb goes by a fossil's letter or name, or by a fork's number in the l
 - The changes that are worked out explain the fossils, and there are as many as the score counts.
   Each is on a limb of your trees. Follow them from the first ancestor, and nothing gains a trait
   that it had or loses one that it lacked, and each fossil ends up with what it's seen to have.
-- A missing trait fits a history either way. A trait that no fossil is seen to lack costs nothing.
+- A missing trait fits a history either way, so it never costs more than it would if it had been
+  preserved. A trait that no fossil is seen to lack costs nothing.
 - Every fossil is in your trees exactly once, after any joins, moves, cuts and undos.
 - A move puts the limb where you asked, whole. `join` makes the two trees the two sides of a new
   one, `cut` leaves the limb as a tree of its own, and `move X Y` makes X the closest relative of Y,
@@ -57,10 +58,11 @@ fork 4. A limb goes by a fossil's letter or name, or by a fork's number in the l
 - `undo` brings back your trees exactly as they were before the latest move that you haven't taken
   back, and does nothing if there's none. A refused move, or a command that only shows something,
   leaves the game as it was.
-- You win exactly when all the fossils are in one tree, and its score is par or less.
+- You win exactly when all the fossils are in one tree, and its score is par or less. The line
+  under the drawing gives that score, and ends "You win!" just then. Until then `next` does nothing.
 - Every drawer has a tree that makes par.
-- The trait that's chosen for a hint changes at least twice in your trees, and one is chosen
-  whenever there is one. When you're over par, finished or not, one is always chosen, and it changes
+- The trait that a hint names changes at least twice in your trees, and one is named
+  whenever there is one. When you're over par, finished or not, one is always named, and it changes
   less often in the tree that set par.
 - A hint's last line begins "You can do better" exactly when the tree that set par, which has all
   the fossils, has fewer changes than you have now.

@@ -197,6 +197,30 @@ pub proof fn missing_is_not_absent(tree: Tree, marks: [Mark]) {
   everyone_may_have_it(tree, marks)
 }
 
+// Nor does a missing trait ever cost more than it would have if it had been preserved, either way.
+pub proof fn a_gap_never_adds_a_change(tree: Tree, preserved: [Mark], damaged: [Mark]) {
+  require damaged.size == preserved.size
+  require every fossil, mark in damaged { mark == :missing or mark == preserved[fossil] }
+
+  claim minimum(tree, damaged) <= minimum(tree, preserved)
+
+  gaps_cost_nothing_below(tree, preserved, damaged)
+}
+
+proof fn gaps_cost_nothing_below(tree: Tree, preserved: [Mark], damaged: [Mark]) {
+  require damaged.size == preserved.size
+  require every fossil, mark in damaged { mark == :missing or mark == preserved[fossil] }
+
+  claim every has: Bool {
+    least_below(tree, damaged, has) <= least_below(tree, preserved, has)
+  }
+
+  if tree is :fork(left, right) {
+    gaps_cost_nothing_below(left, preserved, damaged)
+    gaps_cost_nothing_below(right, preserved, damaged)
+  }
+}
+
 proof fn everyone_may_have_it(tree: Tree, marks: [Mark]) {
   require not marks.has(:absent)
 

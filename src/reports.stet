@@ -27,6 +27,13 @@ pub fn help() -> List<Text> {
 }
 
 pub fn standing(game: Game) -> Text {
+  // The player is told the exact minimum, and is told of a win only for one tree at par or under.
+  spec score = drawer_minimum(game.puzzle.drawer, game.bench.pieces)
+  spec is_finished = game.bench.pieces.size == 1
+  spec opening = if is_finished { "Score: " } else { "" }
+  claim result.starts_with(opening + decimal_with_commas(score) + " change")
+  claim result.ends_with("You win!") == (is_finished and score <= game.puzzle.par)
+
   changes = game.score().with_noun("change", "changes")
   par = game.puzzle.par
   match game.standing() {
@@ -139,6 +146,13 @@ pub fn hint(game: Game) -> List<Text> {
   // Over par, it always does.
   claim if drawer_minimum(game.puzzle.drawer, game.bench.pieces) > game.puzzle.par {
     result.last() is some(line) and line.starts_with("You can do better")
+  }
+
+  // It names a trait that changes at least twice, unless there's none.
+  claim if hints.choose(game) is some(chosen) {
+    result[0].starts_with("Your tree makes {quoted(chosen.column.kind.title)} ")
+  } else {
+    result[0] == "No trait evolves twice."
   }
 
   chosen = hints.choose(game) else return ["No trait evolves twice.", standing(game)]

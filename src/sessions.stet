@@ -57,6 +57,9 @@ fn perform(edit game: Game, command: Command) -> Reply {
       }
   }
 
+  // Only a win opens the next drawer.
+  claim if command is :next and not (old game).standing().is_win() { game == old game }
+
   :say(match command {
     :join(a, b) => play(edit game, game.bench.join(a, b))
     :move(limb, target) => play(edit game, game.bench.regraft(limb, target))
