@@ -72,5 +72,7 @@ fork 4. A limb goes by a fossil's letter or name, or by a fork's number in the l
 - The rest of a hint's words, including which other last line you get at par or under.
 - Reading commands, and all else that's printed. test/play_by_sight.py plays the built game from its
   output alone, and checks each score and verdict by another method.
+  test/read_the_screen.py types random moves and undos, and checks every drawing, list of changes
+  and refusal against a plain model.
 - That making a drawer always finishes, and that the game doesn't crash. The proofs cover the calls
   that return, and a limb that isn't on the bench is caught at run time.
