@@ -56,10 +56,12 @@ fork 4. A limb goes by a fossil's letter or name, or by a fork's number in the l
 - A move disturbs nothing else. The fossils outside a moved or cut limb are related to one another
   just as they were, and a join leaves every other tree alone.
 - `undo` brings back your trees exactly as they were before the latest move that you haven't taken
-  back, and does nothing if there's none. A refused move, or a command that only shows something,
-  leaves the game as it was.
+  back, and does nothing if there's none. A refused move, a mistyped line or a command that only
+  shows something leaves the game as it was.
 - You win exactly when all the fossils are in one tree, and its score is par or less. The line
-  under the drawing gives that score, and ends "You win!" just then. Until then `next` does nothing.
+  under the drawing gives that score, and ends "You win!" just then.
+- `next` opens the next drawer, with the same seed, exactly when your tree is winning and there is
+  one. After that, or after `new`, there's nothing to undo.
 - Every drawer has a tree that makes par.
 - The trait that a hint names changes at least twice in your trees, and one is named
   whenever there is one. When you're over par, finished or not, one is always named, and it changes

@@ -21,6 +21,15 @@ test "the game ends quietly when its input does" with scenarios {
   })
 }
 
+test "with no options, each game opens at the first drawer with a seed of its own" with scenarios {
+  with_game(() => {
+    opening = run_command("").stdout
+    expect opening.starts_with("FROM GIANTS TO SPARROWS\n")
+    expect opening.contains("Drawer 1: The Teaching Set")
+    expect run_command("").stdout != opening
+  })
+}
+
 test "a bad option is refused" with scenarios {
   with_game(() => {
     for arguments in ["--level 0", "--level 6", "--seed -1", "--seed x", "extra"] {

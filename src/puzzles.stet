@@ -154,6 +154,8 @@ fn Puzzle.is_worth_playing(self) -> Bool {
 
 // The same level and seed always give the same puzzle.
 pub fn generate(level: Level, seed: Size) -> Puzzle {
+  claim result.level == level and result.seed == seed
+
   var rng = random.stream(seed, level.number())
   loop {
     answer = grow_tree(edit rng, level.fossils) catch _ { panic("a loose fossil can go anywhere") }

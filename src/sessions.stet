@@ -8,6 +8,11 @@ import ./reports
 pub type Reply = say(List<Text>) | leave
 
 pub fn respond(edit game: Game, line: Str) -> Reply {
+  // A blank line or a mistake neither changes the game nor ends it.
+  claim if not (commands.parse(line, (old game).puzzle.drawer, (old game).bench) returns some(_)) {
+    game == old game and result is :say(_)
+  }
+
   {
     command = commands.parse(line, game.puzzle.drawer, game.bench) else return :say([])
     perform(edit game, command)
@@ -57,8 +62,20 @@ fn perform(edit game: Game, command: Command) -> Reply {
       }
   }
 
-  // Only a win opens the next drawer.
-  claim if command is :next and not (old game).standing().is_win() { game == old game }
+  // Any win opens the next drawer, if there is one, with the same seed. Nothing else does.
+  claim if command is :next {
+    if (old game).standing().is_win() and (old game).puzzle.level.next() is some(level) {
+      game.puzzle.level == level
+        and game.puzzle.seed == old game.puzzle.seed
+        and game.past.is_empty()
+    } else {
+      game == old game
+    }
+  }
+
+  claim if command is :new(level) {
+    game.puzzle.level == (level else old game.puzzle.level) and game.past.is_empty()
+  }
 
   :say(match command {
     :join(a, b) => play(edit game, game.bench.join(a, b))

@@ -145,9 +145,47 @@ test "whatever is typed, each fossil is drawn once" (
   }
 }
 
-test "a tree that beats par is told by how much" {
+// Par is 5, and the player's tree needs 3 changes.
+fn game_under_par(level: Level) -> Game {
   loose_par = samples.bench_of(:fork(samples.pair(0, 2), samples.pair(1, 3)))
-  var game = Game.new(puzzles.Puzzle.new(:first, 0, samples.small_drawer(), loose_par))
+  var game = Game.new(puzzles.Puzzle.new(level, 7, samples.small_drawer(), loose_par))
   game.play(small_puzzle().answer)
-  expect reports.standing(game) == "Score: 3 changes. That beats par by 2. You win!"
+  game
 }
+
+test "a tree that beats par is told by how much" {
+  expect reports.standing(game_under_par(:first))
+    == "Score: 3 changes. That beats par by 2. You win!"
+}
+
+test "a tree that beats par opens the next drawer, like one at par" {
+  var game = game_under_par(:first)
+  expect reports.after_move(game).last()
+    == "Type \"next\" for The Quarry Crate, or keep regrafting."
+  _ = respond(edit game, "next")
+  expect game == Game.new(puzzles.generate(:second, 7))
+}
+
+test "a win at the last drawer leads only to a fresh one" {
+  var game = game_under_par(:fifth)
+  expect respond(edit game, "next")
+    == :say(["That was the last drawer, and the curator is impressed. Type \"new\" for more."])
+}
+
+test "next is refused once a winning tree has been spoiled" {
+  expect reply_to(["join c d", "join b c", "join a b", each("move c a", "cut a", "undo"), "next"])
+    == ["Win this drawer first, or type \"new\" for a fresh one."]
+}
+
+test "each fresh drawer has a seed of its own" {
+  var game = Game.new(small_puzzle()), seeds = Set.of([game.puzzle.seed])
+  for _ in 0..3 {
+    _ = respond(edit game, "new")
+    expect game.puzzle == puzzles.generate(:first, game.puzzle.seed)
+    seeds.add(game.puzzle.seed)
+  }
+
+  expect seeds.size == 4
+}
+
+test "a blank line gets no reply" { expect reply_to([each("", " \t")]).is_empty() }
