@@ -1,5 +1,6 @@
 import ./benches { Bench }
-import ./drawers { Drawer }
+import ./drawers { Drawer, Trait }
+import ./parsimony { Mark }
 import ./puzzles { Level, Puzzle }
 import ./reports
 import ./samples { Shape, bench_of, pair, small_puzzle, tree_of }
@@ -40,6 +41,36 @@ test "a trait that's gained twice is named before one that's lost twice, which i
   var one = Game.new(Puzzle.new(:first, 0, Drawer { fossils, columns: [lost] }, answer))
   one.play(mine)
   expect reports.hint(one)[0] == "Your tree makes \"feathers\" change twice:"
+}
+
+// Has a 1 for each fossil that has the trait.
+fn column_of(kind: Trait, row: Str) -> Column {
+  Column {
+    kind,
+    marks: row.bytes.map(digit => if digit == '1' { Mark.present } else { Mark.absent }),
+  }
+}
+
+// The player's tree is (A (B (C …))), and so is the one that set par.
+fn hint_on_a_ladder(columns: [Column]) -> List<Text> {
+  var tree = pair(10, 11)
+  for fossil in reverse 0..10 { tree = :fork(:tip(fossil), tree) }
+  fossils = puzzles.generate(:fifth, 0).drawer.fossils
+  var game = Game.new(Puzzle.new(:fifth, 0, Drawer { fossils, columns }, bench_of(tree)))
+  game.play(game.puzzle.answer)
+  reports.hint(game)
+}
+
+test "a trait that's gained twice is named before one that's gained and then lost" {
+  gained_and_lost = column_of(:feathers, "000111110000")
+  expect hint_on_a_ladder([gained_and_lost])[0] == "Your tree makes \"feathers\" change twice:"
+  expect hint_on_a_ladder([gained_and_lost, column_of(:beak, "000100010000")])[0]
+    == "Your tree makes \"beak\" evolve twice:"
+}
+
+test "a trait that's gained twice is still said to change if it's also lost" {
+  expect hint_on_a_ladder([column_of(:crest, "000111000111")])[0]
+    == "Your tree makes \"crest\" change 3 times:"
 }
 
 // Each picks its limbs by their places on the bench.

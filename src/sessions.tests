@@ -86,7 +86,8 @@ test "a hint names a trait that evolves twice, and says where" {
     "  gained at D Dulcipasser, by 9 million years ago",
     "You can do better: there's a tree at par in which it changes once.",
   ]
-  expect reply_to(["hint"])[0] == "No trait evolves twice."
+  expect reply_to(["hint"])
+    == ["No trait evolves twice.", "0 changes so far, with 3 joins to go. Par is 3."]
 }
 
 test "seeing the answer neither wins nor moves anything" {
