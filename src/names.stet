@@ -44,3 +44,12 @@ test "a fossil of unknown size is named neither as a giant nor as a small creatu
   expect giant.starts_with("A") and giant.ends_with("titan")
   expect unknown.starts_with("B") and ["saurus", "don", "draco"].any(end => unknown.ends_with(end))
 }
+
+test "a fossil isn't named for feathers that weren't preserved" (seed: u8) {
+  var rng = random.new(seed)
+  columns = [Column { kind: :feathers, marks: [:present, :missing] }]
+  feathered = invent(edit rng, 0, columns)
+  unknown = invent(edit rng, 1, columns)
+  expect ["pteryx", "pluma", "raptor"].any(end => feathered.ends_with(end))
+  expect ["saurus", "don", "draco"].any(end => unknown.ends_with(end))
+}

@@ -14,6 +14,36 @@ test "a drawer runs from a giant to a sparrow, and has its level's size" (
   }
 }
 
+test "nothing is missing from the youngest fossil" (level: Level, seed: Size) {
+  expect generate(level, seed).drawer.columns
+    .all(column => column.marks.last() != some(Mark.missing))
+}
+
+// A drawer that's too easy is rare even if nothing rules it out, so this tries a long run of seeds.
+test "every drawer is worth playing, and joining its fossils by age never makes par" {
+  level = each(Level.all)
+  for seed in 0..40 {
+    puzzle = generate(level, seed)
+    columns = puzzle.drawer.columns
+    var by_age = Bench.new(level.fossils)
+    for fossil in reverse 1..level.fossils { by_age = by_age.join(:tip(fossil), :tip(fossil - 1)) }
+    expect puzzle.drawer.score(by_age.pieces) > puzzle.par
+
+    for column in columns {
+      expect column.marks.count(mark => mark == :present) >= 2
+      expect column.marks.count(mark => mark == :absent) >= 2
+    }
+
+    for fossil in 0..level.fossils {
+      for older in 0..fossil {
+        expect columns.any(column => column.marks[older] != column.marks[fossil])
+      }
+    }
+
+    expect puzzle.par >= [4, 7, 10, 14, 17][level.number() - 1]
+  }
+}
+
 test "a seed repeats its puzzle, and another seed doesn't" {
   level = each(Level.all)
   expect generate(level, 7) == generate(level, 7)
