@@ -12,6 +12,8 @@
    have now.
 9. When I'm over par, a hint names a trait that changes less often in a tree at par, if any trait
    changes twice.
+10. A join, move or cut puts the limb where I asked, and disturbs nothing else.
+11. `undo` brings back my trees exactly as they were before my latest move.
 
 ## Other rules
 - Ages don't count toward the score. They order the drawer, date each change and give a rough clue.
@@ -39,4 +41,5 @@
 - The oldest fossil lacks every trait, and the youngest has feathers, a small body and a beak.
   Nothing is missing from either. Joining the fossils one by one, youngest first, never makes par.
 - A name's ending goes only by traits that were preserved.
-- Nothing is saved. The game exits with 0 at `quit` or the end of input, and with 2 for a bad option.
+- Nothing is saved. The game exits with 0 at `quit` or the end of input, with 1 if its input can't
+  be read, and with 2 for a bad option.

@@ -55,6 +55,12 @@ test "loose fossils are listed apart from the trees" {
   ]
 }
 
+test "a tree is set apart from a loose fossil above it, and from another tree" {
+  expect draw(small_drawer(), Bench.new(4).join(:tip(1), :tip(2)))[1..4]
+    == ["A Altotitan     220  ·  ·  ·", "", "┌─B Brumosaurus 170  ·  ·  ·"]
+  expect draw(small_drawer(), Bench.new(4).join(:tip(0), :tip(1)).join(:tip(2), :tip(3)))[4] == ""
+}
+
 test "the deepest tree of the largest drawer fits the page" (seed: Size) {
   drawer = puzzles.generate(Level.fifth, seed).drawer
   var bench = Bench.new(12)

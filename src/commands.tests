@@ -14,5 +14,6 @@ test "commands are read in either case, with any spacing" {
 test "each kind of mistake is told apart" {
   expect read("dig") fails :unknown_verb("dig")
   expect read(each("join", "join a", "join a b c")) fails :wrong_words(:join)
+  expect read("undo 2") fails :wrong_words(:undo)
   expect read("cut 4") fails :unknown_limb("4")
 }

@@ -32,6 +32,12 @@ test "a refused move says why, and isn't one to take back" {
   expect reply_to(["join a z"]) == ["There's no fossil or fork \"z\"."]
 }
 
+test "help lists every command, and a command with the wrong words says how it's used" {
+  verb = each(commands.Verb.all)
+  expect reply_to(["help"]).count(line => line.starts_with("  {verb.name} ")) == 1
+  expect reply_to(["cut"]) == ["Type \"cut X\" to cut off limb X, and leave it loose."]
+}
+
 test "control characters aren't echoed" {
   expect reply_to(["\u{1b}[2J"]) == ["There's no command \"\u{fffd}[2J\". Try \"help\"."]
 }
@@ -92,6 +98,8 @@ test "a hint names a trait that evolves twice, and says where" {
 
 test "seeing the answer neither wins nor moves anything" {
   expect reply_to(["answer"]).has("  └─3                    +  +")
+  expect last_line(["join a c", "answer"])
+    == "This tree set par at 3. Yours is as you left it: type \"tree\" to see it."
   expect reply_to(["join a c", "answer", "tree"]) == reply_to(["join a c", "tree"])
   expect reply_to(["answer", "next"]) == ["Win this drawer first, or type \"new\" for a fresh one."]
 }

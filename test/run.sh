@@ -15,3 +15,9 @@ expect_text 'You win!'
 { printf '\377\376\n'; head -c 5000000 /dev/zero | tr '\0' ' '; printf 'help\n'; } | "$PROGRAM" > out
 expect_text "There's no command"
 expect_text 'move X Y'
+
+# Input that can't be read, here a folder, isn't taken for the end of the input.
+status=0
+"$PROGRAM" < . > /dev/null 2> out || status=$?
+[ "$status" = 1 ] || { echo "expected exit code 1, but got $status"; exit 1; }
+expect_text 'sparrows: '
