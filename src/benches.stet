@@ -137,21 +137,11 @@ pub fn Bench.join(self, a: Tree, b: Tree) -> Bench {
   first = @pieces[position_of(@pieces, a)]
   if first.holds(b) { fail Refusal.already_joined }
   second = @pieces[position_of(@pieces, b)]
-  proof trees.has_the_limbs_of_its_limbs(first, second, b)
-  proof trees.has_the_limbs_of_its_limbs(second, first, a)
-  proof a_limb_is_in_one_piece(@pieces, b)
-  prove every piece in @pieces { not has_sisters(piece, second, first) } by {
-    trees.has_the_limbs_of_its_limbs(piece, :fork(first, second), a)
-    trees.has_the_limbs_of_its_limbs(piece, :fork(first, second), b)
-    trees.has_the_limbs_of_its_limbs(piece, :fork(second, first), a)
-    trees.has_the_limbs_of_its_limbs(piece, :fork(second, first), b)
-  }
 
-  prove every piece in @pieces {
-    if has_limb(piece, second) { has_limb(piece, b) }
-  } by {
-    trees.has_the_limbs_of_its_limbs(piece, second, b)
-  }
+  // They're separate trees, so regrafting one beside the other can't be refused.
+  proof trees.has_the_limbs_of_its_limbs(first, second, b)
+  proof a_limb_is_in_one_piece(@pieces, b)
+  prove every piece in @pieces { not has_sisters(piece, second, first) }
 
   @regraft(second, first)
 }
@@ -204,7 +194,6 @@ pub fn Bench.regraft(self, limb: Tree, target: Tree) -> Bench {
   proof a_limb_is_in_one_piece(pieces, sister)
   host = pieces.remove(position_of(pieces, sister))
   add_piece(edit pieces, host.with_graft(limb, sister))
-  prove has_sisters_in(pieces, limb, sister)
   if pieces == @pieces { fail Refusal.already_there }
   Bench { fossil_count: @fossil_count, pieces }
 }

@@ -80,6 +80,7 @@ pub fn draw(drawer: Drawer, bench: Bench) -> List<Text> {
     // A blank line sets each tree apart, but loose fossils stay together.
     if at > 0 and (rows.size > 1 or pieces[at - 1].size > 1) { lines.push("") }
     for row in rows {
+      // `cell` only accepts changes that explain the fossils on its limb.
       prove every i, column in drawer.columns {
         changes_explain(changes[i], row.limb, column.marks)
       } by {

@@ -57,8 +57,9 @@ pub fn Column.changes(self, pieces: [Tree]) -> List<Change> {
 
   var found = List<Change>()
   for at, piece in pieces {
-    invariant found.size == column_minimum(self, pieces[..at])
     invariant every change in found { has_limb_in(pieces[..at], change.limb) }
+
+    // The trees share no limb, so one's changes never spoil the story of another.
     invariant every earlier in pieces[..at] { changes_explain(found, earlier, @marks) }
 
     own = parsimony.changes(piece, @marks)

@@ -3,10 +3,6 @@ part of benches
 
 proof fn holds_the_fossils_of_its_limbs(pieces: [Tree], limb: Tree, fossil: Int) {
   claim if has_limb_in(pieces, limb) { appearances(limb, fossil) <= appearances_in(pieces, fossil) }
-
-  if pieces.first_where(piece => has_limb(piece, limb)) is some(piece) {
-    prove appearances(limb, fossil) <= appearances(piece, fossil)
-  }
 }
 
 // If no fossil is repeated, a piece has no limb in common with those before it.

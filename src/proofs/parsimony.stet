@@ -15,6 +15,7 @@ pub proof fn explain_with_others(
 
   claim changes_explain(before + own + after, tree, marks) == changes_explain(own, tree, marks)
 
+  // That holds whether the first ancestor lacked the trait or had it.
   other_limbs_are_ignored(own, before + own + after, tree, marks, false)
   other_limbs_are_ignored(own, before + own + after, tree, marks, true)
 }

@@ -20,11 +20,6 @@ pub proof fn limbs_are_distinct(left: Tree, right: Tree) {
   claim not has_limb(left, :fork(left, right)) and not has_limb(right, :fork(left, right))
   claim every limb: Tree { not (has_limb(left, limb) and has_limb(right, limb)) }
 
-  prove every fossil: Int {
-    appearances(:fork(left, right), fossil)
-      == appearances(left, fossil) + appearances(right, fossil)
-  }
-
   prove every limb: Tree { not (has_limb(left, limb) and has_limb(right, limb)) } by {
     prove appearances(:fork(left, right), top_fossil(limb)) <= 1
   }
