@@ -41,40 +41,55 @@ fork 4. A limb goes by a fossil's letter or name, or by a fork's number in the l
 | `help`, `quit` | list the commands, or leave |
 
 ## What's proved
+The proofs start from a command that has been read, and cover the calls that return.
+
+**Scores and changes**
 - The score is the exact minimum for your tree: for each trait, no history that fits the fossils has
   fewer changes, and one has just that many.
-- The changes that are worked out explain the fossils, and there are as many as the score counts.
-  Each is on a limb of your trees. Follow them from the first ancestor, and nothing gains a trait
-  that it had or loses one that it lacked, and each fossil ends up with what it's seen to have.
+- The changes explain the fossils, and there are as many as the score counts. Each is on a limb of
+  your trees. Follow them from the first ancestor, and nothing gains a trait that it had or loses
+  one that it lacked, and each fossil ends up with what it's seen to have.
+- A cell of the drawing has `+` exactly when its trait is gained on its limb, and `-` exactly when
+  it's lost. In `changes` and in a hint, each change has a line that says "gained" or "lost" in the
+  same way. Laying out those cells and lines is only tested.
 - A missing trait fits a history either way, so it never costs more than it would if it had been
-  preserved. A trait that no fossil is seen to lack costs nothing.
+  preserved, and its cell shows `?`. A trait that no fossil is seen to lack costs nothing.
+
+**Moves**
 - Every fossil is in your trees exactly once, after any joins, moves, cuts and undos.
 - A move puts the limb where you asked, whole. `join` makes the two trees the two sides of a new
   one, `cut` leaves the limb as a tree of its own, and `move X Y` makes X the closest relative of Y,
-  or of the rest of Y if X was a part of it. A move is refused only if it's impossible or the limb
-  is there already.
+  or of the rest of Y if X was a part of it.
 - A move disturbs nothing else. The fossils outside a moved or cut limb are related to one another
   just as they were, and a join leaves every other tree alone.
+- A move is refused only if it's impossible, or the limb is there already.
 - `undo` brings back your trees exactly as they were before the latest move that you haven't taken
-  back, and does nothing if there's none. A refused move, a mistyped line or a command that only
-  shows something leaves the game as it was.
-- You win exactly when all the fossils are in one tree, and its score is par or less. The line
-  under the drawing gives that score, and ends "You win!" just then.
-- `next` opens the next drawer, with the same seed, exactly when your tree is winning and there is
-  one. After that, or after `new`, there's nothing to undo.
+  back, and does nothing if there's none. A refused move, a line that isn't read as a command, or a
+  command that only shows something leaves the game as it was.
+
+**Winning and hints**
+- You win exactly when all the fossils are in one tree, and its score is par or less. The line that
+  gives your score has the right number, and ends "You win!" just then.
 - Every drawer has a tree that makes par.
-- The trait that a hint names changes at least twice in your trees, and one is named
-  whenever there is one. When you're over par, finished or not, one is always named, and it changes
-  less often in the tree that set par.
+- `next` opens another drawer, with the same seed, exactly when your tree is winning and there's a
+  next level. After that, or after `new`, there's nothing to undo.
+- The trait that a hint names changes at least twice in your trees, and one is named whenever there
+  is one. When you're over par, finished or not, one is always named, and it changes less often in
+  the tree that set par.
 - A hint's last line begins "You can do better" exactly when the tree that set par, which has all
   the fossils, has fewer changes than you have now.
 
 ## What's only tested
-- That each change is shown in the right row and column, with the right date.
-- The rest of a hint's words, including which other last line you get at par or under.
-- Reading commands, and all else that's printed. test/play_by_sight.py plays the built game from its
-  output alone, and checks each score and verdict by another method.
-  test/read_the_screen.py types random moves and undos, and checks every drawing, list of changes
-  and refusal against a plain model.
-- That making a drawer always finishes, and that the game doesn't crash. The proofs cover the calls
-  that return, and a limb that isn't on the bench is caught at run time.
+- Reading commands, and which limb a letter, a name or a number stands for.
+- The layout of the drawing and of the list of changes: each cell's row and column, the branches,
+  the limbs' names, the totals and the dates. test/read_the_screen.py types random moves and undos
+  into the built game, and checks each drawing, list and refusal against a plain model.
+- That the older side of a fork stays on top. Refusing every `move` that would change nothing
+  depends on that.
+- Which history is shown when several are equally cheap, and which trait a hint prefers.
+- The rest of a hint's words, including which other last line you get at par or under, and all else
+  that's printed. test/play_by_sight.py plays the built game from its output alone, and checks each
+  score and verdict by another method.
+- What's in a drawer, the order of the levels, and that the tree that set par can be typed in.
+- That making a drawer always finishes, and that the game doesn't crash. A limb that isn't on the
+  bench is caught at run time.
