@@ -2,6 +2,9 @@
 part of benches
 
 proof fn holds_the_fossils_of_its_limbs(pieces: [Tree], limb: Tree, fossil: Int) {
+  // `has_limb` only speaks of 64-bit fossils, and without this the prover needs a long search.
+  require Int.min_value() <= fossil <= Int.max_value()
+
   claim if has_limb_in(pieces, limb) { appearances(limb, fossil) <= appearances_in(pieces, fossil) }
 }
 
