@@ -104,6 +104,18 @@ test "seeing the answer neither wins nor moves anything" {
   expect reply_to(["answer", "next"]) == ["Win this drawer first, or type \"new\" for a fresh one."]
 }
 
+test "the answer doesn't show a fork under a number that cuts some other limb" {
+  var game = Game.new(small_puzzle())
+  for line in ["join a b", "join a c", "join a d"] { _ = respond(edit game, line) }
+
+  // The answer's third fork is (C D), and the player's is the whole tree.
+  :say(drawn) = respond(edit game, "answer") else panic("the game was left")
+  if drawn.any(line => line.contains("└─3")) {
+    _ = respond(edit game, "cut 3")
+    expect game.bench.pieces.has(samples.pair(2, 3))
+  }
+}
+
 test "a fresh drawer has the level that's asked for, and no moves to take back" {
   expect reply_to(["new 4", "new"])[0].starts_with("Drawer 4: The Desert Expedition")
   expect reply_to(["join a b", "new", "undo"]) == ["There's no move to take back."]
