@@ -1,5 +1,5 @@
 import ./labels
-import ./samples { puzzle_with_losses, small_puzzle }
+import ./samples { Shape, puzzle_with_losses, small_puzzle }
 
 // Types each line into a new game, and returns the reply to the last.
 fn reply_to(lines: [Str]) -> List<Text> {
@@ -162,6 +162,66 @@ test "whatever is typed, each fossil is drawn once" (
     drawn = reports.overview(game)
     for fossil in game.puzzle.drawer.fossils {
       expect drawn.count(line => line.contains(fossil.name)) == 1
+    }
+  }
+}
+
+// One row of a drawing. `name` is the first word after its branches.
+data Row { indent: Int, name: Text }
+
+// The rows between a drawing's heading and its totals, with the blank ones that keep trees apart.
+fn drawn_rows(reply: [Text]) -> List<Row> {
+  heading = reply.find_where(line => line.contains(" age ")) else return []
+  totals = reply.find_where(line => line.contains("  changes ")) else panic("a drawing has totals")
+  reply[heading + 1..totals].map(line => {
+    spaced = line.replace("│", " ").replace("┌─", "  ").replace("└─", "  ")
+    label = spaced.trim_start()
+    Row { indent: spaced.size - label.size, name: label.cut(' ').0 }
+  })
+}
+
+// Each fork number that a reply shows, with the letters of the fossils that it's shown to lead to.
+fn forks_shown(reply: [Text]) -> List<(Text, Text)> {
+  var shown = List<(Text, Text)>()
+  rows = drawn_rows(reply)
+  for at, fork in rows {
+    if fork.name.to_int() is none { continue }
+
+    // A fork's limb is the run of rows on each side of it that are indented further.
+    var top = at, end = at + 1
+    while top > 0 and rows[top - 1].indent > fork.indent { top -= 1 }
+    while end < rows.size and rows[end].indent > fork.indent { end += 1 }
+    letters = rows[top..end].filter(row => row.name[0].is_letter()).map(row => row.name)
+    shown.push((fork.name, letters.join(" ")))
+  }
+
+  for line in reply {
+    (_, some(place)) = line.cut_text(" at fork ") else continue
+    (number, some(letters)) = place.cut(')').0.cut_text(" (") else panic("its fossils are listed")
+    shown.push((number, letters))
+  }
+
+  shown
+}
+
+test "whatever the command, each fork number in its reply can be typed next, and means that fork" (
+  level: Level,
+  shape: Shape,
+) {
+  var start = Game.new(puzzles.generate(level, 0))
+  start.play(samples.bench_of(samples.tree_of(shape, level.fossils)))
+  expect forks_shown(reports.overview(start)).size == level.fossils - 1
+
+  for verb in commands.Verb.all {
+    for operands in ["", "b", "2", "a 3"] {
+      var game = copy start
+      :say(reply) = respond(edit game, "{verb.name} {operands}") else continue
+      for (number, letters) in forks_shown(reply) {
+        :cut(limb) =
+          commands.parse("cut {number}", game.puzzle.drawer, game.bench) else panic("it's a cut")
+        meant = limb.fossils().map(fossil => "{labels.letter(fossil)}").join(" ")
+        expect "{verb.name}: fork {number} is {meant}" == "{verb.name}: fork {number} is {letters}"
+      }
     }
   }
 }
