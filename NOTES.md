@@ -14,6 +14,7 @@
    changes twice.
 10. A join, move or cut puts the limb where I asked, and disturbs nothing else.
 11. `undo` brings back my trees exactly as they were before my latest move.
+12. A fork number that I've just been shown means that fork when I type it.
 
 ## Other rules
 - Ages don't count toward the score. They order the drawer, date each change and give a rough clue.
@@ -38,6 +39,7 @@
 - A move that's impossible or would change nothing is refused, and isn't one to undo.
 - Moving a limb to a fork that it's part of puts it beside the rest of that fork's limb.
 - Forks are numbered down the page, afresh after each move. The side with the oldest fossil is on top.
+  The tree that `answer` shows has no numbers, since its forks aren't yours to move.
 - The oldest fossil lacks every trait, and the youngest has feathers, a small body and a beak.
   Nothing is missing from either. Joining the fossils one by one, youngest first, never makes par.
 - A name's ending goes only by traits that were preserved.

@@ -27,7 +27,8 @@ With `--seed 0`, type `join C E`, `join C D`, `join B C` and `join A B`, one on 
 
 `●` is a trait that the fossil has, `·` one that it lacks, and `?` one that's missing from it. `+`
 and `-` mark a gain and a loss, and each costs one. Here feathers (`fe`) evolve once, on the way to
-fork 4. A limb goes by a fossil's letter or name, or by a fork's number in the latest drawing.
+fork 4. A limb goes by a fossil's letter or name, or by a fork's number in the latest drawing of
+your trees.
 
 | Type | To |
 |-|-|

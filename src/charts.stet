@@ -15,6 +15,9 @@ table symbol(mark: Mark) -> Str {
   :missing => "?"
 }
 
+// A number stands for one of the player's own forks, so any other tree's have to be unnumbered.
+pub type Forks = numbered | unnumbered
+
 // `branches` is the part of the drawing that's to the left of the limb's label.
 data Row { limb: Tree, branches: Text }
 
@@ -35,9 +38,10 @@ fn rows_of(limb: Tree, above: Str, level: Str, below: Str) -> List<Row> {
     + rows_of(lower, "{below}│ ", "{below}└─", "{below}  ")
 }
 
-fn Row.label(self, drawer: Drawer, bench: Bench) -> Text {
+fn Row.label(self, drawer: Drawer, bench: Bench, forks: Forks) -> Text {
   match @limb {
     :tip(_) => @branches + labels.describe(drawer, bench, @limb)
+    :fork(_, _) if forks == :unnumbered => "{@branches}┤"
     :fork(_, _) => "{@branches}{labels.fork_number(bench, @limb)}"
   }
 }
@@ -68,10 +72,10 @@ fn line(heading: Str, cells: [Text]) -> Text {
   text.trim_end()
 }
 
-pub fn draw(drawer: Drawer, bench: Bench) -> List<Text> {
+pub fn draw(drawer: Drawer, bench: Bench, forks: Forks = :numbered) -> List<Text> {
   changes = drawer.columns.map(column => column.changes(bench.pieces))
   pieces = bench.pieces.map(piece => rows_of(piece, "", "", ""))
-  widths = pieces.flat_map(rows => rows.map(row => row.label(drawer, bench).char_count()))
+  widths = pieces.flat_map(rows => rows.map(row => row.label(drawer, bench, forks).char_count()))
   width = widths.max() else panic("a drawer has fossils")
 
   codes = drawer.columns.map(column => "{column.kind.code}")
@@ -89,7 +93,8 @@ pub fn draw(drawer: Drawer, bench: Bench) -> List<Text> {
 
       age = if row.limb is :tip(fossil) { "{drawer.fossils[fossil].age}" } else { "" }
       cells = List.filled_by(changes.size, i => cell(row.limb, drawer.columns[i], changes[i]))
-      lines.push(line(row.label(drawer, bench).pad_end(width) + age.pad_start(age_width), cells))
+      label = row.label(drawer, bench, forks)
+      lines.push(line(label.pad_end(width) + age.pad_start(age_width), cells))
     }
   }
 

@@ -176,7 +176,7 @@ pub fn hint(game: Game) -> List<Text> {
 }
 
 pub fn answer(game: Game) -> List<Text> {
-  charts.draw(game.puzzle.drawer, game.puzzle.answer)
+  charts.draw(game.puzzle.drawer, game.puzzle.answer, forks: :unnumbered)
     + ["This tree set par at {game.puzzle.par}. Yours is as you left it: type \"tree\" to see it."]
 }
 

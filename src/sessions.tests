@@ -97,23 +97,23 @@ test "a hint names a trait that evolves twice, and says where" {
 }
 
 test "seeing the answer neither wins nor moves anything" {
-  expect reply_to(["answer"]).has("  └─3                    +  +")
+  expect reply_to(["answer"]).has("  └─┤                    +  +")
   expect last_line(["join a c", "answer"])
     == "This tree set par at 3. Yours is as you left it: type \"tree\" to see it."
   expect reply_to(["join a c", "answer", "tree"]) == reply_to(["join a c", "tree"])
   expect reply_to(["answer", "next"]) == ["Win this drawer first, or type \"new\" for a fresh one."]
 }
 
-test "the answer doesn't show a fork under a number that cuts some other limb" {
-  var game = Game.new(small_puzzle())
-  for line in ["join a b", "join a c", "join a d"] { _ = respond(edit game, line) }
-
-  // The answer's third fork is (C D), and the player's is the whole tree.
-  :say(drawn) = respond(edit game, "answer") else panic("the game was left")
-  if drawn.any(line => line.contains("└─3")) {
-    _ = respond(edit game, "cut 3")
-    expect game.bench.pieces.has(samples.pair(2, 3))
-  }
+test "the answer's forks have no numbers, which would stand for the player's own" {
+  expect reply_to(["join a b", "join a c", "join a d", "answer"])[1..8] == [
+    "┌─A Altotitan       220  ·  ·  ·",
+    "┤",
+    "│ ┌─B Brumosaurus   170  ·  ·  ·",
+    "└─┤",
+    "  │ ┌─C Caloraptor  120  ●  ●  ?",
+    "  └─┤                    +  +",
+    "    └─D Dulcipasser   9  ●  ● +●",
+  ]
 }
 
 test "a fresh drawer has the level that's asked for, and no moves to take back" {
