@@ -17,3 +17,7 @@ test "each kind of mistake is told apart" {
   expect read("undo 2") fails :wrong_words(:undo)
   expect read("cut 4") fails :unknown_limb("4")
 }
+
+test "a move is read with its \"to\" in capitals" {
+  expect read("MOVE 3 TO A") == some(Command.move(pair(2, 3), :tip(0)))
+}
