@@ -21,3 +21,11 @@ test "each kind of mistake is told apart" {
 test "a move is read with its \"to\" in capitals" {
   expect read("MOVE 3 TO A") == some(Command.move(pair(2, 3), :tip(0)))
 }
+
+test "every command that's read in small letters is read the same way in capitals" {
+  verb = each(Verb.all)
+  words = ["", "a", "dulci", "3", "to"]
+  line = "{verb.name} {each(words)} {each(words)} {each(words)}"
+  command = read(line) catch _ { return }
+  expect read(line.upper_ascii()) == command
+}
