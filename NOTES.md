@@ -36,6 +36,7 @@
 - Hints and `answer` are free, and a tree that's copied from the answer wins like any other.
 - Play goes on after a win. `next` needs the tree to be winning now, and keeps the seed. `new` takes
   a fresh seed, and neither can be undone.
+- Commands may be in either case, any start of a fossil's name will do, and `move X to Y` is a move.
 - A move that's impossible or would change nothing is refused, and isn't one to undo.
 - Moving a limb to a fork that it's part of puts it beside the rest of that fork's limb.
 - Forks are numbered down the page, afresh after each move. The side with the oldest fossil is on top.

@@ -49,7 +49,9 @@ pub fn parse(line: Str, drawer: Drawer, bench: Bench) -> Command? {
   verb = Verb.from_name(first.lower_ascii()) else fail Mistake.unknown_verb(first)
   match (verb, words[1..]) {
     (:join, [a, b]) => :join(limb(a, drawer, bench), limb(b, drawer, bench))
-    (:move, [a, b] | [a, "to", b]) => :move(limb(a, drawer, bench), limb(b, drawer, bench))
+    (:move, [a, b]) => :move(limb(a, drawer, bench), limb(b, drawer, bench))
+    (:move, [a, word, b]) if word.equals_no_case_ascii("to") =>
+      :move(limb(a, drawer, bench), limb(b, drawer, bench))
     (:cut, [a]) => :cut(limb(a, drawer, bench))
     (:undo, []) => :undo
     (:tree, []) => :tree
