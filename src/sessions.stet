@@ -7,10 +7,24 @@ import ./reports
 
 pub type Reply = say(List<Text>) | leave
 
+spec fn is_refused(command: Command, bench: Bench) -> Bool {
+  match command {
+    :join(a, b) => not (bench.join(a, b) returns _)
+    :move(limb, target) => not (bench.regraft(limb, target) returns _)
+    :cut(limb) => not (bench.cut(limb) returns _)
+    else => false
+  }
+}
+
 pub fn respond(edit game: Game, line: Str) -> Reply {
   // A blank line or a mistake neither changes the game nor ends it.
   claim if not (commands.parse(line, (old game).puzzle.drawer, (old game).bench) returns some(_)) {
     game == old game and result is :say(_)
+  }
+
+  // Nor does a move that's refused.
+  claim if commands.parse(line, (old game).puzzle.drawer, (old game).bench) returns some(command) {
+    if is_refused(command, (old game).bench) { game == old game and result is :say(_) }
   }
 
   {
