@@ -1,5 +1,11 @@
 # Notes
 
+## Open questions about the spec
+- **Should `new` ask before it throws a tree away?** It doesn't, and `undo` can't bring the tree
+  back, so typing `new` for `next` loses a won drawer. It could ask first, or be a move to undo.
+- **Should a tree that's copied from `answer` win?** It does, and `next` then opens the next drawer,
+  since any tree at par wins. The game could instead say that the answer was seen.
+
 ## Rules that must always hold
 1. My score is the exact minimum number of changes that my tree needs.
 2. The changes that I'm shown explain my fossils, and there are as many as my score says.
@@ -30,7 +36,8 @@
 - Until the fossils are in one tree, the changes so far are the sum over the separate trees, and
   hints count the same way.
 - A hint names a trait that changes more often than in the tree that set par, if there is one.
-  Its last line says how often the trait changes there. Over par, finished or not, it says "You can
+  That comes before preferring one that's gained twice, so it may name a trait that's only lost.
+  Its last line says how often the trait changes at par. Over par, finished or not, it says "You can
   do better". On a winning tree it adds "but its score is no lower", and on unfinished trees at par
   or under it says neither. If the trait changes no less often there, "That may be no mistake".
 - Hints and `answer` are free, and a tree that's copied from the answer wins like any other.
@@ -45,4 +52,4 @@
   Nothing is missing from either. Joining the fossils one by one, youngest first, never makes par.
 - A name's ending goes only by traits that were preserved.
 - Nothing is saved. The game exits with 0 at `quit` or the end of input, with 1 if its input can't
-  be read, and with 2 for a bad option.
+  be read, with 2 for a bad option, and with 101 if its output can't be written.

@@ -42,7 +42,8 @@ your trees.
 | `help`, `quit` | list the commands, or leave |
 
 ## What's proved
-The proofs start from a command that has been read, and cover the calls that return.
+The proofs cover carrying out a command that has been read, and the parts of its reply that are
+named below, if the game doesn't crash. Putting those parts on your screen is only tested.
 
 **Scores and changes**
 - The score is the exact minimum for your tree: for each trait, no history that fits the fossils has
@@ -81,7 +82,10 @@ The proofs start from a command that has been read, and cover the calls that ret
   the fossils, has fewer changes than you have now.
 
 ## What's only tested
-- Reading commands, and which limb a letter, a name or a number stands for.
+- Reading commands, handing each one on to be carried out, and which limb a letter, a name or a
+  number stands for.
+- That each reply is made of the right parts: for example, that `hint` prints the hint with its
+  changes, and that a move is followed by your own trees and your score.
 - The layout of the drawing and of the list of changes: each cell's row and column, the branches,
   the limbs' names, the totals and the dates. test/read_the_screen.py types random moves and undos
   into the built game, and checks each drawing, list and refusal against a plain model.
@@ -92,5 +96,4 @@ The proofs start from a command that has been read, and cover the calls that ret
   that's printed. test/play_by_sight.py plays the built game from its output alone, and checks each
   score and verdict by another method.
 - What's in a drawer, the order of the levels, and that the tree that set par can be typed in.
-- That making a drawer always finishes, and that the game doesn't crash. A limb that isn't on the
-  bench is caught at run time.
+- That making a drawer always finishes, and that the game doesn't crash.
