@@ -1,16 +1,13 @@
 # Notes
 
 ## Open questions about the spec
-- **Should `new` ask before it throws a tree away?** It doesn't, and `undo` can't bring the tree
-  back, so typing `new` for `next` loses a won drawer. It could ask first, or be a move to undo.
-- **Should a tree that's copied from `answer` win?** It does, and `next` then opens the next drawer,
-  since any tree at par wins. The game could instead say that the answer was seen.
+None.
 
 ## Rules that must always hold
 1. My score is the exact minimum number of changes that my tree needs.
 2. The changes that I'm shown explain my fossils, and there are as many as my score says.
 3. A trait that's missing from a fossil never counts as an absent one.
-4. Every fossil appears exactly once, whatever I join, move, cut or undo.
+4. Every fossil appears exactly once, whatever I join, move, cut, root or undo.
 5. Any tree of all the fossils that meets or beats par wins, and nothing else does.
 6. Every drawer can be won.
 7. A hint only names a trait that my tree makes evolve at least twice, and I get one if there is one.
@@ -21,10 +18,15 @@
 10. A join, move or cut puts the limb where I asked, and disturbs nothing else.
 11. `undo` brings back my trees exactly as they were before my latest move.
 12. A fork number that I've just been shown means that fork when I type it.
+13. Rooting puts X where I asked, and never alters how often any trait changes, so it can't win or
+    lose a drawer.
+14. The ghost time is exactly the sum of my trees' gaps, one for each fork.
+15. Advice from `time`, typed as shown, is accepted, saves exactly what it says, and never raises my
+    score.
 
 ## Other rules
-- Ages don't count toward the score. They order the drawer, date each change and give a rough clue.
-  No tree is refused because of them.
+- Ages don't affect the score, par, hints or winning. They order the drawer, date each change, give
+  a rough clue and make up the ghost time. No tree is refused because of them.
 - The first ancestor's traits are free: it may have had any, at no cost.
 - A loss is a change like a gain, so a trait that's gained and then lost evolves twice. A hint
   prefers a trait that's gained twice, and says "change" if any of the changes is a loss.
@@ -42,10 +44,22 @@
   or under it says neither. If the trait changes no less often there, "That may be no mistake".
 - Hints and `answer` are free, and a tree that's copied from the answer wins like any other.
 - Play goes on after a win. `next` needs the tree to be winning now, and keeps the seed. `new` takes
-  a fresh seed, and neither can be undone.
+  a fresh seed. Neither asks first, and neither can be undone.
 - Commands may be in either case, any start of a fossil's name will do, and `move X to Y` is a move.
 - A move that's impossible or would change nothing is refused, and isn't one to undo.
 - Moving a limb to a fork that it's part of puts it beside the rest of that fork's limb.
+- `root X` is a move. It refuses a loose fossil or a whole tree as not attached, and either side of
+  a first fork because the root is there already.
+- A branches off first only if it's alone on its side of the first fork. When a move or an undo
+  leaves a winning tree in which it doesn't, a line under the score says that the story may run
+  backwards. `tree`, `changes` and `hint` don't repeat that line.
+- `time` lists the longest gap first, across all the trees. Equal gaps go in the order of the named
+  limbs' rows in the drawing. It always says "million years", and its numbers have no commas.
+- `time` gives par's ghost time and advice only once the fossils are in one tree, winning or not.
+  The advice is `root A` if A doesn't branch off first, even if some move would save more. Otherwise
+  it's the `move` that saves most without raising the score, if any saves time. Ties go to the lower
+  score, then to the X nearest the top of the drawing, then likewise Y. It says "adds no change" of
+  a move that lowers the score too.
 - Forks are numbered down the page, afresh after each move. The side with the oldest fossil is on top.
   The tree that `answer` shows has no numbers, since its forks aren't yours to move.
 - The oldest fossil lacks every trait, and the youngest has feathers, a small body and a beak.
