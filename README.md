@@ -35,6 +35,7 @@ your trees.
 | `join X Y` | give the whole trees that X and Y are in a common ancestor |
 | `move X Y` | cut off limb X, and regraft it as Y's closest relative |
 | `cut X`, `undo` | leave a limb loose, or take back a move |
+| `root X` | turn X's tree so that X branches off first |
 | `tree`, `look F` | draw the tree with its key, or read a fossil's label |
 | `changes` | list where and when each trait changes |
 | `hint`, `answer` | name a trait that evolves twice, or show the tree that set par |

@@ -48,7 +48,7 @@ pub spec fn differs_only_in(after: [Tree], before: [Tree], limb: Tree) -> Bool {
   }
 }
 
-pub type Refusal = already_joined | already_loose | already_there | onto_itself
+pub type Refusal = already_joined | already_loose | already_rooted | already_there | onto_itself
 
 // Each fossil starts out by itself.
 pub fn Bench.new(fossil_count: Size) -> Bench {
@@ -195,5 +195,17 @@ pub fn Bench.regraft(self, limb: Tree, target: Tree) -> Bench {
   host = pieces.remove(position_of(pieces, sister))
   add_piece(edit pieces, host.with_graft(limb, sister))
   if pieces == @pieces { fail Refusal.already_there }
+  Bench { fossil_count: @fossil_count, pieces }
+}
+
+// Turns the tree that holds the limb, so that the limb branches off first.
+pub fn Bench.root(self, limb: Tree) -> Bench {
+  if @pieces.has(limb) { fail Refusal.already_loose }
+  at = position_of(@pieces, limb)
+  if @pieces[at].branches_first(limb) { fail Refusal.already_rooted }
+
+  // The tree keeps its oldest fossil, and so its place on the bench.
+  var pieces = copy @pieces
+  pieces[at] = @pieces[at].rooted_at(limb)
   Bench { fossil_count: @fossil_count, pieces }
 }

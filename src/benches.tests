@@ -1,4 +1,5 @@
-import ./samples { pair }
+import ./parsimony { Mark }
+import ./samples { Shape, pair }
 
 // ((0 1) (2 3))
 fn two_pairs() -> Bench {
@@ -32,6 +33,44 @@ test "a move that's impossible or would do nothing is refused" {
   expect bench.regraft(pair(0, 1), :tip(1)) fails :onto_itself
   expect bench.regraft(:tip(0), :tip(1)) fails :already_there
   expect bench.regraft(:tip(0), pair(0, 1)) fails :already_there
+}
+
+test "rooting hangs a tree from a fossil or a fork, and leaves the other trees alone" {
+  expect two_pairs().root(:tip(3)).pieces == [:fork(:fork(pair(0, 1), :tip(2)), :tip(3))]
+  expect two_pairs().root(:tip(3)).root(pair(0, 1)) == two_pairs()
+
+  bench = Bench.new(6).join(:tip(0), :tip(5)).join(:tip(1), :tip(2)).join(:tip(1), :tip(4))
+  expect bench.root(:tip(1)).pieces == [pair(0, 5), :fork(:tip(1), pair(2, 4)), :tip(3)]
+}
+
+test "rooting refuses what isn't attached, and either side of a first fork" {
+  expect Bench.new(2).root(:tip(1)) fails :already_loose
+  expect two_pairs().root(two_pairs().pieces[0]) fails :already_loose
+  expect two_pairs().root(each(pair(0, 1), pair(2, 3))) fails :already_rooted
+}
+
+// Each branch parts a tree's fossils in two, and is known by the part that fossil 0 isn't in.
+fn branches(tree: Tree) -> Set<List<Int>> {
+  all = tree.fossils().sorted()
+  Set.of(tree.limbs().map(limb => all.filter(f => limb.holds(:tip(f)) != limb.holds(:tip(0)))))
+}
+
+test "rooting at any limb cuts no branch, and changes no trait's count" (
+  shape: Shape,
+  marks: [Mark; 9],
+) {
+  tree = samples.tree_of(shape, 9)
+  bench = samples.bench_of(tree)
+  for limb in tree.limbs() {
+    if limb == tree or tree.branches_first(limb) { continue }
+    turned = bench.root(limb).pieces[0]
+    expect turned is :fork(upper, lower) and (upper == limb or lower == limb)
+    expect branches(turned) == branches(tree)
+    expect parsimony.fewest_changes(turned, marks) == parsimony.fewest_changes(tree, marks)
+
+    // The older side of each fork is on top, as it would be if the tree had been joined up.
+    expect samples.bench_of(turned).pieces == [turned]
+  }
 }
 
 type Step = join(u8, u8) | regraft(u8, u8) | cut(u8)

@@ -9,6 +9,7 @@ pub type Command =
   | join(Tree, Tree)
   | move(limb: Tree, target: Tree)
   | cut(Tree)
+  | root(Tree)
   | undo
   | tree
   | look(fossil: Int)
@@ -24,6 +25,7 @@ pub table Verb | usage: Str  | purpose: Str {
   join         | "join X Y"  | "give the trees that X and Y are in a common ancestor"
   move         | "move X Y"  | "cut off limb X, and regraft it as Y's closest relative"
   cut          | "cut X"     | "cut off limb X, and leave it loose"
+  root         | "root X"    | "turn X's tree so that X branches off first"
   undo         | "undo"      | "take back a move"
   tree         | "tree"      | "draw the tree again, with its key"
   look         | "look F"    | "read the label of fossil F"
@@ -53,6 +55,7 @@ pub fn parse(line: Str, drawer: Drawer, bench: Bench) -> Command? {
     (:move, [a, word, b]) if word.equals_no_case_ascii("to") =>
       :move(limb(a, drawer, bench), limb(b, drawer, bench))
     (:cut, [a]) => :cut(limb(a, drawer, bench))
+    (:root, [a]) => :root(limb(a, drawer, bench))
     (:undo, []) => :undo
     (:tree, []) => :tree
     (:look, [a]) => :look(labels.find_fossil(drawer, a) else fail Mistake.unknown_fossil(a))

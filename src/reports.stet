@@ -183,6 +183,7 @@ pub fn answer(game: Game) -> List<Text> {
 pub table refusal(reason: Refusal) -> Str {
   :already_joined => "Those are in the same tree already. Use \"move\" to rearrange it."
   :already_loose  => "That isn't attached to anything."
+  :already_rooted => "The root is there already."
   :already_there  => "That limb is there already."
   :onto_itself    => "A limb can't be grafted onto a part of itself."
 }

@@ -12,6 +12,7 @@ spec fn is_refused(command: Command, bench: Bench) -> Bool {
     :join(a, b) => not (bench.join(a, b) returns _)
     :move(limb, target) => not (bench.regraft(limb, target) returns _)
     :cut(limb) => not (bench.cut(limb) returns _)
+    :root(limb) => not (bench.root(limb) returns _)
     else => false
   }
 }
@@ -59,11 +60,16 @@ fn perform(edit game: Game, command: Command) -> Reply {
       fails
     }
     :cut(limb) => if bench.cut(limb) returns next { succeeds and game.bench == next } else { fails }
+    :root(limb) => if bench.root(limb) returns next {
+      succeeds and game.bench == next
+    } else {
+      fails
+    }
     else => succeeds
   }
 
   // Each move leaves the bench that it was made on for `undo`, which brings back the latest.
-  claim if succeeds and command is :join(_, _) | :move(_, _) | :cut(_) {
+  claim if succeeds and command is :join(_, _) | :move(_, _) | :cut(_) | :root(_) {
     game.puzzle == old game.puzzle and game.past == old game.past + [old game.bench]
   }
 
@@ -95,6 +101,7 @@ fn perform(edit game: Game, command: Command) -> Reply {
     :join(a, b) => play(edit game, game.bench.join(a, b))
     :move(limb, target) => play(edit game, game.bench.regraft(limb, target))
     :cut(limb) => play(edit game, game.bench.cut(limb))
+    :root(limb) => play(edit game, game.bench.root(limb))
     :undo => if game.undo() { reports.after_move(game) } else { ["There's no move to take back."] }
     :tree => reports.overview(game)
     :look(fossil) => reports.fossil_label(game.puzzle.drawer, fossil)

@@ -32,6 +32,21 @@ test "a refused move says why, and isn't one to take back" {
   expect reply_to(["join a z"]) == ["There's no fossil or fork \"z\"."]
 }
 
+test "root is answered like any move, and undo takes it back" {
+  rooted = reply_to(["join a b", "join a c", "join a d", each("root a", "ROOT Alto")])
+  expect rooted == reply_to(["join c d", "join b c", "join a b"])
+  expect reply_to(["join a b", "join a c", "root a", "undo"]) == reply_to(["join a b", "join a c"])
+}
+
+test "a root that's refused or mistyped says why, and isn't one to take back" {
+  expect reply_to(["join b c", each("root a", "root 1")]) == ["That isn't attached to anything."]
+  expect reply_to(["join b c", each("root b", "root c")]) == ["The root is there already."]
+  expect reply_to(["join b c", "root b", "undo", "undo"]) == ["There's no move to take back."]
+  expect reply_to([each("root", "root a b")])
+    == ["Type \"root X\" to turn X's tree so that X branches off first."]
+  expect reply_to(["root 9"]) == ["There's no fossil or fork \"9\"."]
+}
+
 test "help lists every command, and a command with the wrong words says how it's used" {
   verb = each(commands.Verb.all)
   expect reply_to(["help"]).count(line => line.starts_with("  {verb.name} ")) == 1

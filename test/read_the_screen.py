@@ -1,5 +1,5 @@
 #!/usr/bin/env python3
-"""Types random joins, moves, cuts and undos into the built program, $PROGRAM, and reads each reply.
+"""Types random moves of every kind, and undos, into the built program, $PROGRAM, and reads each reply.
 
 A plain model, written from README.md and NOTES.md, says what the trees should be after each move.
 The signs in each drawing have to explain the fossils, and the list of changes has to agree with them.
@@ -52,6 +52,19 @@ def rebuilt(tree, limb, target=None):
     return frozenset([rest, limb]) if tree == target else rest
 
 
+def rooted(tree, limb):
+    """Takes the tree as a mobile, a set of strings between its limbs, and hangs it from one string."""
+    strings = {frozenset([fork, side]) for fork in limbs_of(tree) if fork != tree and not is_fossil(fork) for side in fork}
+    strings.add(tree)  # The first fork goes, and its two sides are tied together.
+
+    def hanging(knot, above):
+        below = [end for string in strings if knot in string for end in string - {knot, above}]
+        return frozenset(hanging(end, knot) for end in below) if below else knot
+
+    [parent] = [fork for fork in limbs_of(tree) if not is_fossil(fork) and limb in fork]
+    return frozenset([limb, hanging(parent, limb)])
+
+
 def after_move(bench, verb, x, y):
     """Returns the new bench, or a part of the refusal."""
     if verb == "join":
@@ -59,6 +72,11 @@ def after_move(bench, verb, x, y):
         return bench - both | {both} if len(both) == 2 else "in the same tree already"
     if verb == "cut":
         return "isn't attached" if x in bench else {rebuilt(tree, x) for tree in bench} | {x}
+    if verb == "root":
+        [tree] = [tree for tree in bench if x in limbs_of(tree)]
+        if x == tree:
+            return "isn't attached"
+        return "root is there already" if x in tree else bench - {tree} | {rooted(tree, x)}
     if y in limbs_of(x):
         return "onto a part of itself"
     moved = {rebuilt(tree, x, y) for tree in bench} - {None}
@@ -141,10 +159,11 @@ def check(level, seed):
 
     rng = random.Random(seed)
     bench, past, turns = set(drawer), [], []
-    for verb in rng.choices(["join", "move", "cut", "undo"], [3, 4, 1, 2], k=120):
+    for verb in rng.choices(["join", "move", "cut", "root", "undo"], [3, 4, 1, 2, 2], k=144):
         names = names_of(bench)
         x, y = rng.choices(list(names), k=2)
-        line = {"undo": verb, "cut": f"cut {names[x]}"}.get(verb, f"{verb} {names[x]} {names[y]}")
+        operands = {"undo": [], "cut": [x], "root": [x]}.get(verb, [x, y])
+        line = " ".join([verb] + [names[limb] for limb in operands])
         if verb == "undo":
             outcome = past.pop() if past else "no move to take back"
         elif not isinstance(outcome := after_move(bench, verb, x, y), str):
@@ -175,5 +194,5 @@ for level in range(1, 6):
     for seed in range(6):
         check(level, seed)
 
-# Gains and losses, at forks and at fossils, and each of the five refusals.
-assert len(seen) == 4 + 5, seen
+# Gains and losses, at forks and at fossils, and each of the six refusals.
+assert len(seen) == 4 + 6, seen
