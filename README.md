@@ -38,6 +38,7 @@ your trees.
 | `root X` | turn X's tree so that X branches off first |
 | `tree`, `look F` | draw the tree with its key, or read a fossil's label |
 | `changes` | list where and when each trait changes |
+| `time` | list the gaps that your tree leaves in the fossil record |
 | `hint`, `answer` | name a trait that evolves twice, or show the tree that set par |
 | `next`, `new [1-5]` | go on after a win, or open a fresh drawer |
 | `help`, `quit` | list the commands, or leave |

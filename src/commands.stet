@@ -14,6 +14,7 @@ pub type Command =
   | tree
   | look(fossil: Int)
   | changes
+  | time
   | hint
   | answer
   | next
@@ -30,6 +31,7 @@ pub table Verb | usage: Str  | purpose: Str {
   tree         | "tree"      | "draw the tree again, with its key"
   look         | "look F"    | "read the label of fossil F"
   changes      | "changes"   | "list where and when each trait changes"
+  time         | "time"      | "list the gaps that your tree leaves in the fossil record"
   hint         | "hint"      | "name a trait that your tree makes evolve twice"
   answer       | "answer"    | "show the tree that set par"
   next         | "next"      | "open the next drawer, once you've won this one"
@@ -60,6 +62,7 @@ pub fn parse(line: Str, drawer: Drawer, bench: Bench) -> Command? {
     (:tree, []) => :tree
     (:look, [a]) => :look(labels.find_fossil(drawer, a) else fail Mistake.unknown_fossil(a))
     (:changes, []) => :changes
+    (:time, []) => :time
     (:hint, []) => :hint
     (:answer, []) => :answer
     (:next, []) => :next

@@ -37,6 +37,14 @@ pub data Column { kind: Trait, marks: List<Mark> }
 // The fossils are in order, from the oldest to the youngest.
 pub data Drawer { fossils: List<Fossil>, columns: List<Column> }
 
+// A limb is as old as its oldest fossil.
+pub fn Drawer.age_of(self, limb: Tree) -> Int {
+  match limb {
+    :tip(fossil) => @fossils[fossil].age
+    :fork(left, right) => max(@age_of(left), @age_of(right))
+  }
+}
+
 pub spec fn column_minimum(column: Column, pieces: [Tree]) -> Int {
   pieces.sum(piece => minimum(piece, column.marks))
 }

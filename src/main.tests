@@ -39,15 +39,17 @@ test "a bad option is refused" with scenarios {
   })
 }
 
-// Joins each pair of fossils, asks for a hint, and returns its lines.
-fn hint_after(arguments: Str, pairs: Str) -> List<Text> {
+// Joins each pair of fossils, types the commands, and returns the last paragraph's lines.
+fn reply_after(arguments: Str, pairs: Str, commands: [Str]) -> List<Text> {
   var input = ""
   for pair in pairs.split(',') { input.add("join {pair}\n") }
-  result = run_command(arguments, input: "{input}hint\n")
+  result = run_command(arguments, input: "{input}{commands.join("\n")}\n")
   expect result.exit_code == 0
   paragraph = result.stdout.trim_end().split_text("\n\n").last() else panic("nothing was said")
   paragraph.lines().map(line => "{line}")
 }
+
+fn hint_after(arguments: Str, pairs: Str) -> List<Text> { reply_after(arguments, pairs, ["hint"]) }
 
 test "a hint on a winning tree says that the tree at par scores no lower" with scenarios {
   with_game(() => {
@@ -105,6 +107,25 @@ test "a trait that changes as often in the tree that set par may be no mistake" 
       "  gained at B Bellidraco, by 176 million years ago",
       "  gained at D Dendrodon, by 116 million years ago",
       "That may be no mistake: there's a tree at par in which it changes twice.",
+    ]
+  })
+}
+
+test "until the fossils are in one tree, time counts every tree" with scenarios {
+  with_game(() => {
+    expect reply_after("--level 2 --seed 9", "A G, B C, B D, B E", ["time"]) == [
+      "214 million years to G Glaucopasser, from 222 to 8",
+      "76 million years to E Elatopasser, from 176 to 100",
+      "60 million years to D Dendrodon, from 176 to 116",
+      "32 million years to C Cupripteryx, from 176 to 144",
+      "Ghost time so far: 382 million years.",
+    ]
+    expect reply_after("--level 2 --seed 9", "A G, B C, B D, B E", ["ROOT c", "time"]) == [
+      "214 million years to G Glaucopasser, from 222 to 8",
+      "60 million years to fork 3 (D E), from 176 to 116",
+      "32 million years to C Cupripteryx, from 176 to 144",
+      "16 million years to E Elatopasser, from 116 to 100",
+      "Ghost time so far: 322 million years.",
     ]
   })
 }

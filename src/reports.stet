@@ -5,6 +5,7 @@ import ./charts
 import ./commands { Mistake, Verb }
 import ./drawers { Column, Drawer, drawer_minimum }
 import ./games { Game }
+import ./ghosts
 import ./hints
 import ./labels
 import ./parsimony { Mark }
@@ -77,7 +78,9 @@ pub fn overview(game: Game) -> List<Text> {
     + ["", standing(game)]
 }
 
-fn years_ago(age: Int) -> Text { "{age} million years ago" }
+fn years(millions: Int) -> Text { "{millions} million years" }
+
+fn years_ago(age: Int) -> Text { "{years(age)} ago" }
 
 table heading(mark: Mark) -> Str {
   :present => "Has"
@@ -112,8 +115,7 @@ fn change_lines(game: Game, column: Column) -> List<Text> {
   column.changes(game.bench.pieces).map(change => {
     what = if change.is_gain { "gained" } else { "lost" }
     place = labels.describe(drawer, game.bench, change.limb)
-    age = drawer.fossils[change.limb.oldest_fossil()].age
-    "  {what} at {place}, by {years_ago(age)}"
+    "  {what} at {place}, by {years_ago(drawer.age_of(change.limb))}"
   })
 }
 
@@ -126,6 +128,19 @@ pub fn all_changes(game: Game) -> List<Text> {
   }
 
   lines + [standing(game)]
+}
+
+pub fn time(game: Game) -> List<Text> {
+  drawer = game.puzzle.drawer
+  lines = ghosts.gaps(drawer, game.bench).map(gap => {
+    place = labels.describe(drawer, game.bench, gap.limb)
+    "{years(gap.length())} to {place}, from {gap.from} to {gap.to}"
+  })
+
+  total = years(ghosts.ghost_time(drawer, game.bench))
+  if game.bench.whole_tree() is none { return lines + ["Ghost time so far: {total}."] }
+  at_par = ghosts.ghost_time(drawer, game.puzzle.answer)
+  lines + ["Ghost time: {total}. The tree that set par has {at_par}."]
 }
 
 fn times(count: Int) -> Text {

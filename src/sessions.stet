@@ -42,7 +42,7 @@ pub fn respond(edit game: Game, line: Str) -> Reply {
 fn perform(edit game: Game, command: Command) -> Reply {
   // A refused move changes nothing, so it isn't one to undo. Nor is a command that only looks.
   claim if fails { game == old game }
-  claim if command is :tree | :look(_) | :changes | :hint | :answer | :help | :quit {
+  claim if command is :tree | :look(_) | :changes | :time | :hint | :answer | :help | :quit {
     game == old game
   }
 
@@ -106,6 +106,7 @@ fn perform(edit game: Game, command: Command) -> Reply {
     :tree => reports.overview(game)
     :look(fossil) => reports.fossil_label(game.puzzle.drawer, fossil)
     :changes => reports.all_changes(game)
+    :time => reports.time(game)
     :hint => reports.hint(game)
     :answer => reports.answer(game)
     :next => if game.standing().is_win() and game.puzzle.level.next() is some(level) {

@@ -100,6 +100,40 @@ test "a loss is listed as lost, after the gain that it follows, and in a hint to
   ])
 }
 
+test "time names the younger side of each fork, and compares one tree with par's" {
+  expect reply_to(["join a c", "join b d", "join 1 2", each("time", "TIME")])[..4] == [
+    "161 million years to D Dulcipasser, from 170 to 9",
+    "100 million years to C Caloraptor, from 220 to 120",
+    "50 million years to fork 3 (B D), from 220 to 170",
+    "Ghost time: 311 million years. The tree that set par has 211.",
+  ]
+}
+
+test "time takes no words, and isn't a move to take back" {
+  expect reply_to(["time"]) == ["Ghost time so far: 0 million years."]
+  expect reply_to(["time", "undo"]) == ["There's no move to take back."]
+  expect reply_to(["time 2"])
+    == ["Type \"time\" to list the gaps that your tree leaves in the fossil record."]
+}
+
+test "a gap of 1 is still in million years" {
+  var drawer = samples.small_drawer()
+  drawer.fossils[1].age = 219
+  var game = Game.new(puzzles.Puzzle.new(:first, 0, drawer, small_puzzle().answer))
+  _ = respond(edit game, "join a b")
+  expect respond(edit game, "time") == :say([
+    "1 million years to B Brumosaurus, from 220 to 219",
+    "Ghost time so far: 1 million years.",
+  ])
+}
+
+test "help lists root after cut, and time after changes" {
+  help = reply_to(["help"])
+  expect help[2].starts_with("  cut X ") and help[7].starts_with("  changes ")
+  expect help[3] == "  root X             turn X's tree so that X branches off first"
+  expect help[8] == "  time               list the gaps that your tree leaves in the fossil record"
+}
+
 test "a hint names a trait that evolves twice, and says where" {
   expect reply_to(["join a c", "join b d", "join 1 2", "hint"]) == [
     "Your tree makes \"feathers\" evolve twice:",
@@ -211,7 +245,7 @@ fn forks_shown(reply: [Text]) -> List<(Text, Text)> {
   }
 
   for line in reply {
-    (_, some(place)) = line.cut_text(" at fork ") else continue
+    (_, some(place)) = line.cut_text(" fork ") else continue
     (number, some(letters)) = place.cut(')').0.cut_text(" (") else panic("its fossils are listed")
     shown.push((number, letters))
   }
