@@ -12,6 +12,11 @@ pub fn fork_number(bench: Bench, fork: Tree) -> Int {
   1 + (forks(bench).find(fork) else panic("the fork is on the bench"))
 }
 
+// What to type for the limb, such as "C" or "2".
+pub fn short_name(bench: Bench, limb: Tree) -> Text {
+  if limb is :tip(fossil) { "{letter(fossil)}" } else { "{fork_number(bench, limb)}" }
+}
+
 // Such as "C Caloraptor", or "fork 2 (C D)".
 pub fn describe(drawer: Drawer, bench: Bench, limb: Tree) -> Text {
   match limb {

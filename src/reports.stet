@@ -1,6 +1,7 @@
 // What the game says to the player.
 import printf
-import ./benches { Refusal }
+import ./advice { Advice }
+import ./benches { Bench, Refusal }
 import ./charts
 import ./commands { Mistake, Verb }
 import ./drawers { Column, Drawer, drawer_minimum }
@@ -130,6 +131,22 @@ pub fn all_changes(game: Game) -> List<Text> {
   lines + [standing(game)]
 }
 
+fn suggestion(command: Str, saving: Int) -> Text {
+  "Try \"{command}\": it saves {years(saving)}, and adds no change."
+}
+
+fn advice_line(bench: Bench, chosen: Advice) -> Text {
+  match chosen {
+    :root(saving) => suggestion("root A", saving)
+    :move(regraft) => {
+      limb = labels.short_name(bench, regraft.limb)
+      target = labels.short_name(bench, regraft.target)
+      suggestion("move {limb} {target}", regraft.saving)
+    }
+    :stay => "No one move saves time without adding a change."
+  }
+}
+
 pub fn time(game: Game) -> List<Text> {
   drawer = game.puzzle.drawer
   lines = ghosts.gaps(drawer, game.bench).map(gap => {
@@ -138,9 +155,10 @@ pub fn time(game: Game) -> List<Text> {
   })
 
   total = years(ghosts.ghost_time(drawer, game.bench))
-  if game.bench.whole_tree() is none { return lines + ["Ghost time so far: {total}."] }
+  chosen = advice.choose(game) else return lines + ["Ghost time so far: {total}."]
   at_par = ghosts.ghost_time(drawer, game.puzzle.answer)
-  lines + ["Ghost time: {total}. The tree that set par has {at_par}."]
+  lines
+    + ["Ghost time: {total}. The tree that set par has {at_par}.", advice_line(game.bench, chosen)]
 }
 
 fn times(count: Int) -> Text {
@@ -174,7 +192,7 @@ pub fn hint(game: Game) -> List<Text> {
   at_par = "a tree at par in which it changes {times(chosen.par_count)}"
 
   // The tree at par may pay for this trait with others, so only the scores say which is better.
-  advice = if chosen.par_count >= chosen.count {
+  verdict = if chosen.par_count >= chosen.count {
     "That may be no mistake: there's {at_par}."
   } else if game.score() > game.puzzle.par {
     "You can do better: there's {at_par}."
@@ -187,7 +205,7 @@ pub fn hint(game: Game) -> List<Text> {
   verb = if chosen.gains == chosen.count { "evolve" } else { "change" }
   name = quoted(chosen.column.kind.title)
   opening: List<Text> = ["Your tree makes {name} {verb} {times(chosen.count)}:"]
-  opening + change_lines(game, chosen.column) + [advice]
+  opening + change_lines(game, chosen.column) + [verdict]
 }
 
 pub fn answer(game: Game) -> List<Text> {

@@ -1,3 +1,4 @@
+import ./ghosts
 import ./labels
 import ./samples { Shape, puzzle_with_losses, small_puzzle }
 
@@ -101,11 +102,12 @@ test "a loss is listed as lost, after the gain that it follows, and in a hint to
 }
 
 test "time names the younger side of each fork, and compares one tree with par's" {
-  expect reply_to(["join a c", "join b d", "join 1 2", each("time", "TIME")])[..4] == [
+  expect reply_to(["join a c", "join b d", "join 1 2", each("time", "TIME")]) == [
     "161 million years to D Dulcipasser, from 170 to 9",
     "100 million years to C Caloraptor, from 220 to 120",
     "50 million years to fork 3 (B D), from 220 to 170",
     "Ghost time: 311 million years. The tree that set par has 211.",
+    "Try \"root A\": it saves 50 million years, and adds no change.",
   ]
 }
 
@@ -273,6 +275,27 @@ test "whatever the command, each fork number in its reply can be typed next, and
       }
     }
   }
+}
+
+test "advice from time, typed as shown, saves what it says and adds no change, until none is left" (
+  level: Level,
+  seed: Size,
+  shape: Shape,
+) {
+  var game = Game.new(puzzles.generate(level, seed))
+  game.play(samples.bench_of(samples.tree_of(shape, level.fossils)))
+  loop {
+    line = reports.time(game).last() else panic("time says something")
+    [_, typed, promise] = line.split('"').list() else break
+    before = copy game
+    _ = respond(edit game, typed)
+    drawer = game.puzzle.drawer
+    saved = ghosts.ghost_time(drawer, before.bench) - ghosts.ghost_time(drawer, game.bench)
+    expect saved > 0 and promise == ": it saves {saved} million years, and adds no change."
+    expect game.score() <= before.score()
+  }
+
+  expect reports.time(game).last() == "No one move saves time without adding a change."
 }
 
 // Par is 5, and the player's tree needs 3 changes.
