@@ -9,12 +9,17 @@ pub data Regraft { limb: Tree, target: Tree, saving: Int, score: Int }
 pub type Advice = root(saving: Int) | move(Regraft) | stay
 
 // The drawer is in order of age.
-pub const oldest: Tree = :tip(0)
+const oldest: Tree = :tip(0)
+
+// The fossils are in one tree, and the oldest of them doesn't branch off first.
+pub fn may_run_backwards(game: Game) -> Bool {
+  game.bench.whole_tree() is some(tree) and not tree.branches_first(oldest)
+}
 
 // There's no advice until the fossils are in one tree.
 pub fn choose(game: Game) -> Advice? {
-  tree = try game.bench.whole_tree()
-  if tree.branches_first(oldest) {
+  if game.bench.whole_tree() is none { return none }
+  if not may_run_backwards(game) {
     return if best_regraft(game) is some(best) { :move(best) } else { :stay }
   }
 

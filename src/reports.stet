@@ -62,8 +62,12 @@ pub fn way_onward(game: Game) -> Text {
 
 pub fn after_move(game: Game) -> List<Text> {
   var lines = charts.draw(game.puzzle.drawer, game.bench) + [standing(game)]
-  if game.standing().is_win() { lines.push(way_onward(game)) }
-  lines
+  if not game.standing().is_win() { return lines }
+  if advice.may_run_backwards(game) {
+    lines.push("This story may run backwards. Try \"root A\", and then \"time\".")
+  }
+
+  lines + [way_onward(game)]
 }
 
 pub fn overview(game: Game) -> List<Text> {

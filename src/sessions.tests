@@ -22,6 +22,34 @@ test "a poor tree is regrafted until it wins" {
   ]
 }
 
+test "any move or undo that leaves a win in which A doesn't branch off first says so" {
+  won: List<Str> = ["join c d", "join b c", "join a b"]
+  lines: List<Str> = match each(0..4) {
+    0 => ["join a b", "join c d", "join a c"]
+    1 => won + ["move a b"]
+    2 => won + ["root d"]
+    else => won + ["root b", "cut a", "undo"]
+  }
+
+  expect reply_to(lines).last_items(3) == [
+    "Score: 3 changes. That's par. You win!",
+    "This story may run backwards. Try \"root A\", and then \"time\".",
+    "Type \"next\" for The Quarry Crate, or keep regrafting.",
+  ]
+}
+
+fn warns_of_backwards(lines: [Str]) -> Bool {
+  reply_to(lines).any(line => line.contains("backwards"))
+}
+
+test "nothing else says that the story may run backwards" {
+  expect not warns_of_backwards(["join a b", "join a c"])
+  expect not warns_of_backwards(["join a c", "join b d", "join a b"])
+
+  look = each("root a", "tree", "changes", "hint", "time", "answer")
+  expect not warns_of_backwards(["join a b", "join c d", "join a c", look])
+}
+
 test "cut and undo each take a join apart" {
   expect last_line(["join a c", each("cut c", "undo")])
     == "0 changes so far, with 3 joins to go. Par is 3."
