@@ -3,8 +3,11 @@
 
 A plain model, written from README.md and NOTES.md, says what the trees should be after each move.
 The signs in each drawing have to explain the fossils, and the list of changes has to agree with them.
+The model also works out the whole reply to `time`, by trying every move.
 """
 import collections
+import functools
+import itertools
 import os
 import random
 import re
@@ -22,6 +25,7 @@ def oldest_first(limbs):
     return sorted(limbs, key=lambda limb: min(fossils(limb)))
 
 
+@functools.cache
 def limbs_of(limb):
     """Every limb of a tree, down the page."""
     if is_fossil(limb):
@@ -30,6 +34,7 @@ def limbs_of(limb):
     return limbs_of(upper) + [limb] + limbs_of(lower)
 
 
+@functools.cache
 def fossils(limb):
     return [part for part in limbs_of(limb) if is_fossil(part)]
 
@@ -103,6 +108,76 @@ def explains(limb, has, signs, marks):
     return all(explains(side, has, signs, marks) for side in limb)
 
 
+def place(limb, names, drawer):
+    return f"{limb} {drawer[limb].name}" if is_fossil(limb) else f"fork {names[limb]} ({' '.join(fossils(limb))})"
+
+
+def age_of(limb, drawer):
+    return max(drawer[fossil].age for fossil in fossils(limb))
+
+
+def gaps_of(bench, drawer):
+    """The length of the gap that leads to each fork's younger side."""
+    forks = [limb for tree in bench for limb in limbs_of(tree) if not is_fossil(limb)]
+    sides = [sorted(fork, key=lambda side: age_of(side, drawer)) for fork in forks]
+    return {younger: age_of(older, drawer) - age_of(younger, drawer) for younger, older in sides}
+
+
+def ghost_time(bench, drawer):
+    return sum(gaps_of(bench, drawer).values())
+
+
+def score(bench, drawer):
+    """By Fitch's method."""
+    def fitch(limb, column):
+        if is_fossil(limb):
+            return set(drawer[limb].marks[column].replace("?", "●·")), 0
+        (one, one_cost), (other, other_cost) = (fitch(side, column) for side in limb)
+        return one & other or one | other, one_cost + other_cost + (not one & other)
+
+    return sum(fitch(tree, column)[1] for tree in bench for column in range(len(drawer["A"].marks)))
+
+
+def advice(bench, drawer):
+    [tree] = bench
+    names, now, changes = names_of(bench), ghost_time(bench, drawer), score(bench, drawer)
+    options = []
+    if "A" not in tree:
+        options.append((ghost_time({rooted(tree, "A")}, drawer), "root A"))
+    else:
+        for (x_row, x), (y_row, y) in itertools.product(enumerate(names), repeat=2):
+            moved = after_move(bench, "move", x, y)
+            if not isinstance(moved, str) and ghost_time(moved, drawer) < now and score(moved, drawer) <= changes:
+                rank = (ghost_time(moved, drawer), score(moved, drawer), x_row, y_row)
+                options.append((*rank, f"move {names[x]} {names[y]}"))
+    if not options:
+        seen["no advice"] += 1
+        return "No one move saves time without adding a change."
+    after, *_, command = min(options)
+    seen["advice", command[:4]] += 1
+    return f'Try "{command}": it saves {now - after} million years, and adds no change.'
+
+
+def time_reply(bench, drawer, par_time):
+    names, gaps = names_of(bench), gaps_of(bench, drawer)
+    lines = []
+    for limb in sorted(filter(gaps.get, names), key=gaps.get, reverse=True):
+        gap, age = gaps[limb], age_of(limb, drawer)
+        lines.append(f"{gap} million years to {place(limb, names, drawer)}, from {age + gap} to {age}")
+    total = f"{ghost_time(bench, drawer)} million years."
+    if len(bench) > 1:
+        return lines + [f"Ghost time so far: {total}"]
+    return lines + [f"Ghost time: {total} The tree that set par has {par_time}.", advice(bench, drawer)]
+
+
+def drawn_tree(rows):
+    """Reads a tree from its drawing, in which a limb's own row is the least indented of its rows."""
+    if len(rows) == 1:
+        return re.search("[A-L]", rows[0])[0]
+    at = min(range(len(rows)), key=lambda at: re.search("[A-L┤]", rows[at]).start())
+    return frozenset([drawn_tree(rows[:at]), drawn_tree(rows[at + 1 :])])
+
+
 def check_replies(bench, drawer, titles, drawing, listing):
     names = names_of(bench)
     left = {limb: text for tree in bench for limb, text in branches(tree).items()}
@@ -124,11 +199,8 @@ def check_replies(bench, drawer, titles, drawing, listing):
 
         expected = []
         for limb in filter(signs.get, names):
-            on_limb = fossils(limb)
             what = {"+": "gained", "-": "lost"}[signs[limb]]
-            place = f"{limb} {drawer[limb].name}" if is_fossil(limb) else f"fork {names[limb]} ({' '.join(on_limb)})"
-            age = max(drawer[fossil].age for fossil in on_limb)
-            expected.append(f"  {what} at {place}, by {age} million years ago")
+            expected.append(f"  {what} at {place(limb, names, drawer)}, by {age_of(limb, drawer)} million years ago")
             seen[what, is_fossil(limb)] += 1
 
         count = len(expected)
@@ -156,12 +228,16 @@ def check(level, seed):
     drawer = {letter: Fossil(name, int(age), marks.split()) for letter, name, age, marks in rows}
     key = opening.split("\n\n")[-3].splitlines()[:-1]
     titles = [entry[3:] for line in key for entry in line.split("   ")]
+    answer = drawn_tree(play(level, seed, ["answer"])[len(opening) :].splitlines()[1:-3])
+    par_time = ghost_time({answer}, drawer)
 
     rng = random.Random(seed)
     bench, past, turns = set(drawer), [], []
     for verb in rng.choices(["join", "move", "cut", "root", "undo"], [3, 4, 1, 2, 2], k=144):
         names = names_of(bench)
         x, y = rng.choices(list(names), k=2)
+        if verb == "root" and rng.random() < 0.5:
+            x = "A"  # Otherwise `time` would seldom have any advice but this.
         operands = {"undo": [], "cut": [x], "root": [x]}.get(verb, [x, y])
         line = " ".join([verb] + [names[limb] for limb in operands])
         if verb == "undo":
@@ -173,18 +249,20 @@ def check(level, seed):
         turns.append((line, outcome))
 
     # A drawing may have blank lines in it, so a word that's no command marks where a reply ends.
-    lines = [each for line, _ in turns for each in (line, "end", "changes", "end")]
+    lines = [each for line, _ in turns for each in (line, "end", "changes", "end", "time", "end")]
     said = play(level, seed, lines)[len(opening) :].split('There\'s no command "end". Try "help".')
     replies = [[line for line in reply.splitlines() if line] for reply in said[:-1]]
-    assert len(replies) == 2 * len(turns)
+    assert len(replies) == 3 * len(turns)
     for at, (line, outcome) in enumerate(turns):
-        reply, listing = replies[2 * at : 2 * at + 2]
+        reply, listing, gaps = replies[3 * at : 3 * at + 3]
         try:
             if isinstance(outcome, str):
                 assert len(reply) == 1 and outcome in reply[0], outcome
                 seen[outcome] += 1
             else:
                 check_replies(outcome, drawer, titles, reply[: reply.index(listing[-1])], listing)
+                expected = time_reply(outcome, drawer, par_time)
+                assert gaps == expected, (gaps, expected)
         except Exception:
             print(f"level {level}, seed {seed}, turn {at + 1}: {line}", *reply, sep="\n")
             raise
@@ -194,5 +272,5 @@ for level in range(1, 6):
     for seed in range(6):
         check(level, seed)
 
-# Gains and losses, at forks and at fossils, and each of the six refusals.
-assert len(seen) == 4 + 6, seen
+# Gains and losses, at forks and at fossils, each of the six refusals, and each kind of advice.
+assert len(seen) == 4 + 6 + 3, seen
