@@ -2,6 +2,7 @@
 // Bench, so a refused move changes nothing.
 part proofs/benches
 
+import ./roots
 import ./trees { Kinship, Tree, appearances, has_limb, has_sisters, is_clear_of, is_fork_of }
 
 pub type Bench { pub readonly fossil_count: Int, pub readonly pieces: List<Tree> }
@@ -200,12 +201,34 @@ pub fn Bench.regraft(self, limb: Tree, target: Tree) -> Bench {
 
 // Turns the tree that holds the limb, so that the limb branches off first.
 pub fn Bench.root(self, limb: Tree) -> Bench {
+  claim if succeeds {
+    result.fossil_count == @fossil_count and result.pieces.size == @pieces.size
+  }
+
+  // It's refused only if the limb is a whole tree, or branches off first already.
+  claim (fails :already_loose) == @pieces.has(limb)
+  claim fails == (@pieces.has(limb) or any piece in @pieces { piece.branches_first(limb) })
+  claim if fails and not @pieces.has(limb) { fails :already_rooted }
+
+  // The limb's tree is turned, and every other stays as it is.
+  claim if succeeds {
+    has_limb_in(@pieces, limb) and every at, piece in @pieces {
+      if has_limb(piece, limb) {
+        result.pieces[at].branches_first(limb)
+          and roots.differs_only_in_root(result.pieces[at], piece)
+      } else {
+        result.pieces[at] == piece
+      }
+    }
+  }
+
+  proof a_limb_is_in_one_piece(@pieces, limb)
   if @pieces.has(limb) { fail Refusal.already_loose }
   at = position_of(@pieces, limb)
   if @pieces[at].branches_first(limb) { fail Refusal.already_rooted }
 
   // The tree keeps its oldest fossil, and so its place on the bench.
   var pieces = copy @pieces
-  pieces[at] = @pieces[at].rooted_at(limb)
+  pieces[at] = roots.rooted_at(@pieces[at], limb)
   Bench { fossil_count: @fossil_count, pieces }
 }

@@ -1,7 +1,8 @@
 // One puzzle in play.
 import ./benches { Bench }
-import ./drawers { drawer_minimum }
+import ./drawers { column_minimum, drawer_minimum }
 import ./puzzles { Puzzle }
+import ./trees { Tree }
 
 pub type Game {
   pub readonly puzzle: Puzzle,
@@ -72,4 +73,18 @@ pub fn undo_takes_back_a_move(game: Game, next: Bench) -> Bool {
   var later = copy game
   later.play(next)
   later.undo() and later == game
+}
+
+// Rooting never alters how often any trait changes, so it can't win or lose a drawer.
+pub proof fn rooting_changes_no_count(before: Game, after: Game, limb: Tree) {
+  require after.puzzle == before.puzzle
+  require before.bench.root(limb) returns next and after.bench == next
+
+  claim every column in before.puzzle.drawer.columns {
+    column_minimum(column, after.bench.pieces) == column_minimum(column, before.bench.pieces)
+  }
+
+  claim if before.standing() returns was and after.standing() returns now {
+    now.is_win() == was.is_win()
+  }
 }

@@ -158,20 +158,3 @@ pub fn Tree.with_graft(self, take limb: Tree, sister: Tree) -> Tree {
     joined(left, right.with_graft(limb, sister))
   }
 }
-
-// Turns the tree so that the limb branches off first.
-pub fn Tree.rooted_at(self, limb: Tree) -> Tree {
-  :fork(left, right) = self else panic("the tree is more than the limb")
-  if left.holds(limb) { turned(left, right, limb) } else { turned(right, left, limb) }
-}
-
-// The root is on the branch between `near` and `far`, and slides toward the limb a fork at a time.
-fn turned(take near: Tree, take far: Tree, limb: Tree) -> Tree {
-  if near == limb { return joined(near, far) }
-  :fork(left, right) = take near else panic("the near side holds the limb")
-  if left.holds(limb) {
-    turned(left, joined(right, far), limb)
-  } else {
-    turned(right, joined(left, far), limb)
-  }
-}
