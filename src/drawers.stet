@@ -38,7 +38,16 @@ pub data Column { kind: Trait, marks: List<Mark> }
 pub data Drawer { fossils: List<Fossil>, columns: List<Column> }
 
 // A limb is as old as its oldest fossil.
+pub spec fn limb_age(drawer: Drawer, limb: Tree) -> Int {
+  match limb {
+    :tip(fossil) => drawer.fossils.get(fossil)?.age else 0
+    :fork(left, right) => max(limb_age(drawer, left), limb_age(drawer, right))
+  }
+}
+
 pub fn Drawer.age_of(self, limb: Tree) -> Int {
+  claim result == limb_age(self, limb)
+
   match limb {
     :tip(fossil) => @fossils[fossil].age
     :fork(left, right) => max(@age_of(left), @age_of(right))
