@@ -75,7 +75,11 @@ pub fn Bench.whole_tree(self) -> Tree? {
   if @pieces.size == 1 { @pieces[0] } else { none }
 }
 
-pub fn Bench.limbs(self) -> List<Tree> { @pieces.flat_map(piece => piece.limbs()) }
+pub fn Bench.limbs(self) -> List<Tree> {
+  claim every limb: Tree { result.has(limb) == has_limb_in(@pieces, limb) }
+
+  @pieces.flat_map(piece => piece.limbs())
+}
 
 fn position_of(pieces: [Tree], limb: Tree) -> Int {
   pieces.find_where(piece => piece.holds(limb)) else panic("the limb is on the bench")

@@ -98,6 +98,8 @@ pub fn Tree.fossils(self) -> List<Int> {
 
 // Every limb, including the whole tree, in the order that they're drawn from top to bottom.
 pub fn Tree.limbs(self) -> List<Tree> {
+  claim every limb: Tree { result.has(limb) == has_limb(self, limb) }
+
   :fork(left, right) = self else return [self]
   left.limbs() + [self] + right.limbs()
 }
@@ -110,6 +112,8 @@ pub fn Tree.holds(self, limb: Tree) -> Bool {
 
 // The limb, whole, is one side of the first fork.
 pub fn Tree.branches_first(self, limb: Tree) -> Bool {
+  claim result == any rest: Tree { is_fork_of(self, limb, rest) }
+
   self is :fork(left, right) and (left == limb or right == limb)
 }
 
