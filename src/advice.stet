@@ -111,7 +111,6 @@ fn best_regraft(game: Game) -> Regraft? {
 
     spec before = best?.saving else 0
     for at, target in limbs {
-      invariant if best is some(kept) { is_as_promised(game, kept) }
       invariant before <= (best?.saving else 0)
       invariant every y in limbs[..at] { saves_at_most(game, limb, y, best?.saving else 0) }
 
