@@ -43,6 +43,37 @@ your trees.
 | `next`, `new [1-5]` | go on after a win, or open a fresh drawer |
 | `help`, `quit` | list the commands, or leave |
 
+## Which way up?
+Traits can say who is related to whom, but not where the story starts: feathers that are gained
+once, read from the other end, are feathers that are lost once. So a winning tree may begin with a
+bird, and have the giants lose its feathers. Where a tree starts is its *root*.
+
+Think of the tree as a mobile. `root X` picks it up by X's stem, so that the first fork has X on one
+side and all the rest on the other. No branch is cut, and each trait changes as often as before,
+though a loss may become a gain. A, the oldest fossil, is the natural one to branch off first, and
+the game says so if you win with another root.
+
+## Ghost time
+The ages help you choose between trees with the same score. A limb is as old as its oldest fossil.
+The two sides of a fork began together, so if one is 239 million years old and the other only 163,
+the younger must have lived for 76 million years without leaving a fossil. Paleontologists call that
+a ghost lineage. Each fork has one such gap, and their sum is your tree's *ghost time*. The less of
+it there is, the better your story fits the rocks.
+
+With `--seed 0`, `join A B`, `join A D`, `join A C` and `join A E` win too, but backwards. `time` says:
+
+    221 million years to E Elatopipio, from 239 to 18
+    164 million years to D Duriraptor, from 239 to 75
+    101 million years to C Calovolans, from 239 to 138
+    76 million years to B Bathysaurus, from 239 to 163
+    Ghost time: 562 million years. The tree that set par has 284.
+    Try "root A": it saves 278 million years, and adds no change.
+
+`root A` turns that into the tree that's drawn above. Once A branches off first, `time` suggests the
+`move` that saves most without raising your score, if there is one. It looks only one move ahead,
+and your tree may well have less ghost time than the one that set par. Ages never affect your score,
+par, hints or winning.
+
 ## What's proved
 The proofs cover carrying out a command that has been read, and the parts of its reply that are
 named below, if the game doesn't crash. Putting those parts on your screen is only tested.
@@ -60,13 +91,16 @@ named below, if the game doesn't crash. Putting those parts on your screen is on
   preserved, and its cell shows `?`. A trait that no fossil is seen to lack costs nothing.
 
 **Moves**
-- Every fossil is in your trees exactly once, after any joins, moves, cuts and undos.
+- Every fossil is in your trees exactly once, after any joins, moves, cuts, roots and undos.
 - A move puts the limb where you asked, whole. `join` makes the two trees the two sides of a new
   one, `cut` leaves the limb as a tree of its own, and `move X Y` makes X the closest relative of Y,
   or of the rest of Y if X was a part of it.
 - A move disturbs nothing else. The fossils outside a moved or cut limb are related to one another
   just as they were, and a join leaves every other tree alone.
-- A move is refused only if it's impossible, or the limb is there already.
+- `root X` makes X, whole, one side of its tree's first fork, and leaves every other tree alone. The
+  tree keeps its fossils, and a branch parts two of them from two others just when one did before.
+  Each trait changes as often as it did, so rooting never wins or loses a drawer.
+- A move is refused only if it's impossible, or the limb or the root is there already.
 - `undo` brings back your trees exactly as they were before the latest move that you haven't taken
   back, and does nothing if there's none. A refused move, a line that isn't read as a command, or a
   command that only shows something leaves the game as it was.
@@ -83,6 +117,15 @@ named below, if the game doesn't crash. Putting those parts on your screen is on
 - A hint's last line begins "You can do better" exactly when the tree that set par, which has all
   the fossils, has fewer changes than you have now.
 
+**Ghost time**
+- There's one gap for each fork. It names the younger side, and runs from the older side's age to
+  its own. The ghost time is exactly their sum, over all your trees.
+- The `root` or `move` that `time` chooses is accepted, saves exactly the time that's worked out for
+  it, and doesn't raise your score. Writing it as a command for you to type is only tested.
+- It chooses `root A` exactly when the fossils are in one tree and A doesn't branch off first. In
+  any other tree of all the fossils, it chooses a `move` exactly when one saves time without raising
+  the score, and no such move saves more.
+
 ## What's only tested
 - Reading commands, handing each one on to be carried out, and which limb a letter, a name or a
   number stands for.
@@ -91,6 +134,9 @@ named below, if the game doesn't crash. Putting those parts on your screen is on
 - The layout of the drawing and of the list of changes: each cell's row and column, the branches,
   the limbs' names, the totals and the dates. test/read_the_screen.py types random moves and undos
   into the built game, and checks each drawing, list and refusal against a plain model.
+- The lines that `time` prints, the order of its gaps, which of several equally good moves it
+  suggests, and that `root A` always saves some time. The same script checks each of its replies.
+- When you're told that a story may run backwards.
 - That the older side of a fork stays on top. Refusing every `move` that would change nothing
   depends on that.
 - Which history is shown when several are equally cheap, and which trait a hint prefers.
