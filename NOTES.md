@@ -1,13 +1,18 @@
 # Notes
 
 ## Open questions about the spec
-None.
+The ticket for `build` accepts any tree of the right form, and replaces my trees with it. Taken
+literally, that can break rule 4 in two ways. The rule is kept in both.
+1. What should a tree that names a fossil twice get? It's refused, in words that the ticket doesn't
+   give: `You've named C Calovolans more than once.`
+2. What about a tree that leaves fossils out? It's accepted, and each of those lies loose, even if
+   it was joined to another before. Should it be refused instead, as not "a whole tree"?
 
 ## Rules that must always hold
 1. My score is the exact minimum number of changes that my tree needs.
 2. The changes that I'm shown explain my fossils, and there are as many as my score says.
 3. A trait that's missing from a fossil never counts as an absent one.
-4. Every fossil appears exactly once, whatever I join, move, cut, root or undo.
+4. Every fossil appears exactly once, whatever I join, build, move, cut, root or undo.
 5. Any tree of all the fossils that meets or beats par wins, and nothing else does.
 6. Every drawer can be won.
 7. A hint only names a trait that my tree makes evolve at least twice, and I get one if there is one.
@@ -23,6 +28,9 @@ None.
 14. The ghost time is exactly the sum of my trees' gaps, one for each fork.
 15. Advice from `time`, typed as shown, is accepted, saves exactly what it says, and never raises my
     score.
+16. After a `build` that's accepted, each pair of brackets that I typed is a fork with just those two
+    sides.
+17. One `undo` takes back a whole `build`, and one that's refused or mistyped changes nothing.
 
 ## Other rules
 - Ages don't affect the score, par, hints or winning. They order the drawer, date each change, give
@@ -47,6 +55,13 @@ None.
   a fresh seed. Neither asks first, and neither can be undone.
 - Commands may be in either case, any start of a fossil's name will do, and `move X to Y` is a move.
 - A move that's impossible or would change nothing is refused, and isn't one to undo.
+- `build` is a move, and replaces all my trees. Fossils that it doesn't name lie loose, so `build A`
+  takes everything apart. It's refused if that leaves just what I have now, root and all.
+- In `build`, commas count as spaces, brackets need no space beside them, and fork numbers name
+  nothing. One semicolon may end the line, and any other makes the form wrong. The word `build`
+  needs a space after it, or it's no command.
+- `build` reports one fault, however long the line: a wrong form, or else the first word that names
+  no fossil, or else the first fossil to be named a second time.
 - Moving a limb to a fork that it's part of puts it beside the rest of that fork's limb.
 - `root X` is a move. It refuses a loose fossil or a whole tree as not attached, and either side of
   a first fork because the root is there already.
