@@ -49,7 +49,13 @@ pub spec fn differs_only_in(after: [Tree], before: [Tree], limb: Tree) -> Bool {
   }
 }
 
-pub type Refusal = already_joined | already_loose | already_rooted | already_there | onto_itself
+pub type Refusal =
+  | already_built
+  | already_joined
+  | already_loose
+  | already_rooted
+  | already_there
+  | onto_itself
 
 // Each fossil starts out by itself.
 pub fn Bench.new(fossil_count: Size) -> Bench {
@@ -149,6 +155,17 @@ pub fn Bench.join(self, a: Tree, b: Tree) -> Bench {
   prove every piece in @pieces { not has_sisters(piece, second, first) }
 
   @regraft(second, first)
+}
+
+// Replaces all the trees with this one, which has no fossil twice. Those that it lacks lie loose.
+pub fn Bench.build(self, tree: Tree) -> Bench {
+  var pieces: List<Tree> = [tree.oldest_first()]
+  for fossil in 0..@fossil_count {
+    if not tree.holds(:tip(fossil)) { add_piece(edit pieces, :tip(fossil)) }
+  }
+
+  if pieces == @pieces { fail Refusal.already_built }
+  Bench { fossil_count: @fossil_count, pieces }
 }
 
 // Cuts the limb off, and leaves it on the bench as a tree of its own.

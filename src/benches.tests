@@ -12,6 +12,24 @@ test "joining takes the whole tree that each fossil is in" {
   expect two_pairs().whole_tree() == some(Tree.fork(pair(0, 1), pair(2, 3)))
 }
 
+test "building replaces every tree, and puts the older side of each fork first" {
+  expect two_pairs().build(:fork(:fork(pair(3, 1), :tip(2)), :tip(0))).pieces
+    == [:fork(:tip(0), :fork(pair(1, 3), :tip(2)))]
+}
+
+test "the fossils that a built tree leaves out lie loose, in order of age" {
+  expect two_pairs().build(pair(2, 1)).pieces == [:tip(0), pair(1, 2), :tip(3)]
+  expect two_pairs().build(pair(0, 1)).pieces == [pair(0, 1), :tip(2), :tip(3)]
+  expect two_pairs().build(:tip(each(0..4))) == Bench.new(4)
+}
+
+test "building is refused only if it gives what's on the bench, root and all" {
+  expect two_pairs().build(:fork(pair(3, 2), pair(1, 0))) fails :already_built
+  expect Bench.new(4).join(:tip(1), :tip(2)).build(pair(2, 1)) fails :already_built
+  expect Bench.new(4).build(:tip(2)) fails :already_built
+  expect two_pairs().build(:fork(:tip(0), :fork(:tip(1), pair(2, 3)))) == two_pairs().root(:tip(0))
+}
+
 test "a limb is regrafted beside a fossil, or beside a limb that it was part of" {
   expect two_pairs().regraft(:tip(1), :tip(3)).pieces
     == [:fork(:tip(0), :fork(pair(1, 3), :tip(2)))]

@@ -218,6 +218,7 @@ pub fn answer(game: Game) -> List<Text> {
 }
 
 pub table refusal(reason: Refusal) -> Str {
+  :already_built  => "You have that tree already."
   :already_joined => "Those are in the same tree already. Use \"move\" to rearrange it."
   :already_loose  => "That isn't attached to anything."
   :already_rooted => "The root is there already."

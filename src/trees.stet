@@ -89,6 +89,11 @@ pub fn joined(take a: Tree, take b: Tree) -> Tree {
   if a.oldest_fossil() <= b.oldest_fossil() { :fork(a, b) } else { :fork(b, a) }
 }
 
+// The same tree, with the older side of every fork first.
+pub fn Tree.oldest_first(self) -> Tree {
+  if self is :fork(left, right) { joined(left.oldest_first(), right.oldest_first()) } else { self }
+}
+
 pub fn Tree.fossils(self) -> List<Int> {
   match self {
     :tip(fossil) => [fossil]
