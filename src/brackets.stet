@@ -1,0 +1,47 @@
+// Reads a tree that's written as textbooks do, such as (A (B C)) or (A,(B,C));
+import ./trees { Tree }
+
+// Each bracket is a word of its own. So is a semicolon, unless it ends the text.
+pub fn words_of(text: Str) -> List<Text> {
+  spaced = text.replace(",", " ").replace("(", " ( ").replace(")", " ) ").replace(";", " ; ")
+  spaced.trim_end().trim_suffix(";").words().map(word => "{word}")
+}
+
+type Wanted = tree | close
+
+// A line can have any number of brackets, so this doesn't recurse.
+pub fn is_one_tree(words: [Text]) -> Bool {
+  // What has yet to come, with the next part last.
+  var wanted: List<Wanted> = [:tree]
+  for word in words {
+    if word == ";" { return false }
+    found: Wanted = if word == ")" { :close } else { :tree }
+    if wanted.pop() != found { return false }
+    if word == "(" { wanted.extend([:close, :tree, :tree]) }
+  }
+
+  wanted.is_empty()
+}
+
+// A word, once its meaning is known.
+pub type Token = open | close | fossil(Int)
+
+// The tokens have to be one tree. Each fork's sides stay in the order that they were written.
+pub fn tree_of(tokens: [Token]) -> Tree {
+  (tree, []) = first_tree(tokens) else panic("nothing follows the tree")
+  tree
+}
+
+// Also returns the tokens that follow it.
+fn first_tree(tokens: [Token]) -> (Tree, [Token]) {
+  match tokens[0] {
+    :fossil(fossil) => (:tip(fossil), tokens[1..])
+    :open => {
+      (left, after_left) = first_tree(tokens[1..])
+      (right, after_right) = first_tree(after_left)
+      [:close, ..] = after_right else panic("a fork has just two sides")
+      (:fork(left, right), after_right[1..])
+    }
+    :close => panic("a tree comes next")
+  }
+}
