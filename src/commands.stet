@@ -1,5 +1,6 @@
 // Reads a line that the player typed.
 import ./benches { Bench }
+import ./brackets { Token }
 import ./drawers { Drawer }
 import ./labels
 import ./puzzles { Level }
@@ -7,6 +8,7 @@ import ./trees { Tree }
 
 pub type Command =
   | join(Tree, Tree)
+  | build(Tree)
   | move(limb: Tree, target: Tree)
   | cut(Tree)
   | root(Tree)
@@ -22,22 +24,23 @@ pub type Command =
   | help
   | quit
 
-pub table Verb | usage: Str  | purpose: Str {
-  join         | "join X Y"  | "give the trees that X and Y are in a common ancestor"
-  move         | "move X Y"  | "cut off limb X, and regraft it as Y's closest relative"
-  cut          | "cut X"     | "cut off limb X, and leave it loose"
-  root         | "root X"    | "turn X's tree so that X branches off first"
-  undo         | "undo"      | "take back a move"
-  tree         | "tree"      | "draw the tree again, with its key"
-  look         | "look F"    | "read the label of fossil F"
-  changes      | "changes"   | "list where and when each trait changes"
-  time         | "time"      | "list the gaps that your tree leaves in the fossil record"
-  hint         | "hint"      | "name a trait that your tree makes evolve twice"
-  answer       | "answer"    | "show the tree that set par"
-  next         | "next"      | "open the next drawer, once you've won this one"
-  new          | "new [1-5]" | "open a fresh drawer, at this level or another"
-  help         | "help"      | "show this list"
-  quit         | "quit"      | "leave the museum"
+pub table Verb | usage: Str          | purpose: Str {
+  join         | "join X Y"          | "give the trees that X and Y are in a common ancestor"
+  build        | "build (A (B ...))" | "write out a whole tree, with each fork in brackets"
+  move         | "move X Y"          | "cut off limb X, and regraft it as Y's closest relative"
+  cut          | "cut X"             | "cut off limb X, and leave it loose"
+  root         | "root X"            | "turn X's tree so that X branches off first"
+  undo         | "undo"              | "take back a move"
+  tree         | "tree"              | "draw the tree again, with its key"
+  look         | "look F"            | "read the label of fossil F"
+  changes      | "changes"           | "list where and when each trait changes"
+  time         | "time"              | "list the gaps that your tree leaves in the fossil record"
+  hint         | "hint"              | "name a trait that your tree makes evolve twice"
+  answer       | "answer"            | "show the tree that set par"
+  next         | "next"              | "open the next drawer, once you've won this one"
+  new          | "new [1-5]"         | "open a fresh drawer, at this level or another"
+  help         | "help"              | "show this list"
+  quit         | "quit"              | "leave the museum"
 }
 
 pub type Mistake =
@@ -45,6 +48,7 @@ pub type Mistake =
   | wrong_words(Verb)
   | unknown_limb(Text)
   | unknown_fossil(Text)
+  | repeated_fossil(label: Text)
 
 // A blank line is no command.
 pub fn parse(line: Str, drawer: Drawer, bench: Bench) -> Command? {
@@ -53,6 +57,7 @@ pub fn parse(line: Str, drawer: Drawer, bench: Bench) -> Command? {
   verb = Verb.from_name(first.lower_ascii()) else fail Mistake.unknown_verb(first)
   match (verb, words[1..]) {
     (:join, [a, b]) => :join(limb(a, drawer, bench), limb(b, drawer, bench))
+    (:build, _) => :build(written_tree(words[1..].join(" "), drawer, bench))
     (:move, [a, b]) => :move(limb(a, drawer, bench), limb(b, drawer, bench))
     (:move, [a, word, b]) if word.equals_no_case_ascii("to") =>
       :move(limb(a, drawer, bench), limb(b, drawer, bench))
@@ -60,7 +65,7 @@ pub fn parse(line: Str, drawer: Drawer, bench: Bench) -> Command? {
     (:root, [a]) => :root(limb(a, drawer, bench))
     (:undo, []) => :undo
     (:tree, []) => :tree
-    (:look, [a]) => :look(labels.find_fossil(drawer, a) else fail Mistake.unknown_fossil(a))
+    (:look, [a]) => :look(fossil(a, drawer))
     (:changes, []) => :changes
     (:time, []) => :time
     (:hint, []) => :hint
@@ -76,6 +81,33 @@ pub fn parse(line: Str, drawer: Drawer, bench: Bench) -> Command? {
 
 fn limb(word: Str, drawer: Drawer, bench: Bench) -> Tree {
   labels.find_limb(drawer, bench, word) else fail Mistake.unknown_limb(word)
+}
+
+fn fossil(word: Str, drawer: Drawer) -> Int {
+  labels.find_fossil(drawer, word) else fail Mistake.unknown_fossil(word)
+}
+
+fn token(word: Str, drawer: Drawer) -> Token {
+  match word {
+    "(" => :open
+    ")" => :close
+    else => :fossil(fossil(word, drawer))
+  }
+}
+
+fn written_tree(text: Str, drawer: Drawer, bench: Bench) -> Tree {
+  words = brackets.words_of(text)
+  if not brackets.is_one_tree(words) { fail Mistake.wrong_words(:build) }
+  tokens = words.map(word => token(word, drawer))
+
+  // Repeats are refused before the tree is made, since only they could make it very deep.
+  for at, next in tokens {
+    if next is :fossil(named) and tokens[..at].has(next) {
+      fail Mistake.repeated_fossil(labels.describe(drawer, bench, :tip(named)))
+    }
+  }
+
+  brackets.tree_of(tokens)
 }
 
 fn level(word: Str) -> Level? { Level.numbered(try word.to_int()) }

@@ -234,5 +234,6 @@ pub fn mistake(mistake: Mistake) -> Text {
     :wrong_words(verb) => "Type \"{verb.usage}\" to {verb.purpose}."
     :unknown_fossil(word) => "There's no fossil {quoted(word)}."
     :unknown_limb(word) => "There's no fossil or fork {quoted(word)}."
+    :repeated_fossil(label) => "You've named {label} more than once."
   }
 }

@@ -99,6 +99,7 @@ fn perform(edit game: Game, command: Command) -> Reply {
 
   :say(match command {
     :join(a, b) => play(edit game, game.bench.join(a, b))
+    :build(tree) => play(edit game, game.bench.build(tree))
     :move(limb, target) => play(edit game, game.bench.regraft(limb, target))
     :cut(limb) => play(edit game, game.bench.cut(limb))
     :root(limb) => play(edit game, game.bench.root(limb))

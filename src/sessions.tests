@@ -76,6 +76,41 @@ test "a root that's refused or mistyped says why, and isn't one to take back" {
   expect reply_to(["root 9"]) == ["There's no fossil or fork \"9\"."]
 }
 
+test "build is answered like any move, and one undo takes it all back" {
+  expect reply_to(["join a c", each("build (a (b (c d)))", "BUILD (((Dulci,c),B),alto);")])
+    == reply_to(["join c d", "join b c", "join a b"])
+  expect reply_to(["join a c", "build (a (b (c d)))", "undo"]) == reply_to(["join a c"])
+}
+
+test "the fossils that a build leaves out lie loose, whatever they were joined to" {
+  expect reply_to(["join a d", "build (c b)"]) == reply_to(["join b c"])
+  expect reply_to(["join a d", "build a"]) == reply_to(["join a d", "undo"])
+  expect reply_to(["build (a b)", "next"]) == reply_to(["next"])
+}
+
+test "a build that's refused or mistyped names its first fault, and changes nothing" {
+  usage = "Type \"build (A (B ...))\" to write out a whole tree, with each fork in brackets."
+  faults: List<(Str, Str)> = [
+    ("build (c a)", "You have that tree already."),
+    ("build ()", usage),
+    ("build (a a zed)", usage),
+    ("build ((a a) (zed y))", "There's no fossil \"zed\"."),
+    ("build (1 b)", "There's no fossil \"1\"."),
+    ("build (a a)", "You've named A Altotitan more than once."),
+    ("build ((a c) (Calo a))", "You've named C Caloraptor more than once."),
+    ("build ((a b) (c (d b)))", "You've named B Brumosaurus more than once."),
+    ("build(a b)", "There's no command \"build(a\". Try \"help\"."),
+  ]
+
+  var game = Game.new(small_puzzle())
+  _ = respond(edit game, "join a c")
+  before = copy game
+  for (line, reply) in faults {
+    expect respond(edit game, line) == :say(["{reply}"])
+    expect game == before
+  }
+}
+
 test "help lists every command, and a command with the wrong words says how it's used" {
   verb = each(commands.Verb.all)
   expect reply_to(["help"]).count(line => line.starts_with("  {verb.name} ")) == 1
@@ -157,11 +192,18 @@ test "a gap of 1 is still in million years" {
   ])
 }
 
+test "help lists build after join" {
+  expect reply_to(["help"])[..2] == [
+    "  join X Y           give the trees that X and Y are in a common ancestor",
+    "  build (A (B ...))  write out a whole tree, with each fork in brackets",
+  ]
+}
+
 test "help lists root after cut, and time after changes" {
   help = reply_to(["help"])
-  expect help[2].starts_with("  cut X ") and help[7].starts_with("  changes ")
-  expect help[3] == "  root X             turn X's tree so that X branches off first"
-  expect help[8] == "  time               list the gaps that your tree leaves in the fossil record"
+  expect help[3].starts_with("  cut X ") and help[8].starts_with("  changes ")
+  expect help[4] == "  root X             turn X's tree so that X branches off first"
+  expect help[9] == "  time               list the gaps that your tree leaves in the fossil record"
 }
 
 test "a hint names a trait that evolves twice, and says where" {
@@ -275,6 +317,7 @@ fn forks_shown(reply: [Text]) -> List<(Text, Text)> {
   }
 
   for line in reply {
+    if line.contains(commands.Verb.build.purpose) { continue }  // Its "each fork" has no number.
     (_, some(place)) = line.cut_text(" fork ") else continue
     (number, some(letters)) = place.cut(')').0.cut_text(" (") else panic("its fossils are listed")
     shown.push((number, letters))
@@ -292,7 +335,7 @@ test "whatever the command, each fork number in its reply can be typed next, and
   expect forks_shown(reports.overview(start)).size == level.fossils - 1
 
   for verb in commands.Verb.all {
-    for operands in ["", "b", "2", "a 3"] {
+    for operands in ["", "b", "2", "a 3", "((e b) (a c))"] {
       var game = copy start
       :say(reply) = respond(edit game, "{verb.name} {operands}") else continue
       for (number, letters) in forks_shown(reply) {
