@@ -88,6 +88,25 @@ def after_move(bench, verb, x, y):
     return moved if moved != bench else "there already"
 
 
+def random_build(rng, bench, drawer):
+    """Returns what to type after `build`, and the new bench or a part of the refusal."""
+    named = rng.sample(sorted(drawer), rng.choice([len(drawer), rng.randint(1, len(drawer))]))
+    trees = list(named)
+    while len(trees) > 1:
+        trees.append(frozenset(trees.pop(rng.randrange(len(trees))) for _ in range(2)))
+    tree = oldest_first(bench)[0] if rng.random() < 0.3 else trees[0]
+
+    def written(limb):
+        if is_fossil(limb):
+            return rng.choice([limb, limb.lower(), drawer[limb].name])
+        return "(" + rng.choice([" ", ",", " , "]).join(map(written, rng.sample(oldest_first(limb), 2))) + ")"
+
+    if rng.random() < 0.15:
+        return f"({written(tree)} {rng.choice(fossils(tree))})", "more than once"
+    built = {tree} | set(drawer) - set(fossils(tree))
+    return written(tree) + rng.choice(["", ";"]), built if built != bench else "have that tree already"
+
+
 def branches(limb, path=""):
     """What's drawn left of each limb. Its path has u for each upper side, and l for each lower."""
     uprights = "".join("  " if a == b else "│ " for a, b in zip(path, path[1:]))
@@ -233,7 +252,7 @@ def check(level, seed):
 
     rng = random.Random(seed)
     bench, past, turns = set(drawer), [], []
-    for verb in rng.choices(["join", "move", "cut", "root", "undo"], [3, 4, 1, 2, 2], k=144):
+    for verb in rng.choices(["join", "build", "move", "cut", "root", "undo"], [3, 1, 4, 1, 2, 2], k=156):
         names = names_of(bench)
         x, y = rng.choices(list(names), k=2)
         if verb == "root" and rng.random() < 0.5:
@@ -242,9 +261,14 @@ def check(level, seed):
         line = " ".join([verb] + [names[limb] for limb in operands])
         if verb == "undo":
             outcome = past.pop() if past else "no move to take back"
-        elif not isinstance(outcome := after_move(bench, verb, x, y), str):
-            past.append(bench)
+        elif verb == "build":
+            typed, outcome = random_build(rng, bench, drawer)
+            line = f"build {typed}"
+        else:
+            outcome = after_move(bench, verb, x, y)
         if not isinstance(outcome, str):
+            if verb != "undo":
+                past.append(bench)
             bench = outcome
         turns.append((line, outcome))
 
@@ -272,5 +296,5 @@ for level in range(1, 6):
     for seed in range(6):
         check(level, seed)
 
-# Gains and losses, at forks and at fossils, each of the six refusals, and each kind of advice.
-assert len(seen) == 4 + 6 + 3, seen
+# Gains and losses, at forks and at fossils, each of the eight refusals, and each kind of advice.
+assert len(seen) == 4 + 8 + 3, seen

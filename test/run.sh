@@ -16,6 +16,17 @@ expect_text 'You win!'
 expect_text "There's no command"
 expect_text 'move X Y'
 
+# A tree that's a million forks deep gets the same answers as a small one.
+repeated() { yes "$1" | head -n 1000000 | tr -d '\n'; }
+{
+  printf 'build '; repeated '('; echo
+  printf 'build '; repeated '(A '; printf 'Zed'; repeated ')'; echo
+  printf 'build '; repeated '('; printf 'A'; repeated ' B)'; echo
+} | "$PROGRAM" --seed 0 > out
+expect_text 'Type "build (A (B ...))" to write out a whole tree'
+expect_text 'no fossil "Zed"'
+expect_text 'named B Bathysaurus more than once'
+
 # Input that can't be read, here a folder, isn't taken for the end of the input.
 status=0
 "$PROGRAM" < . > /dev/null 2> out || status=$?
