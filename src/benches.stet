@@ -49,6 +49,12 @@ pub spec fn differs_only_in(after: [Tree], before: [Tree], limb: Tree) -> Bool {
   }
 }
 
+// The tree is one of the pieces, fork for fork, and every other piece is a loose fossil.
+pub spec fn has_only_tree(pieces: [Tree], tree: Tree) -> Bool {
+  (any piece in pieces { trees.differs_only_in_order(piece, tree) })
+    and every piece in pieces { piece is :tip(_) or trees.differs_only_in_order(piece, tree) }
+}
+
 pub type Refusal =
   | already_built
   | already_joined
@@ -94,6 +100,7 @@ fn position_of(pieces: [Tree], limb: Tree) -> Int {
 // Keeps the pieces in order of age, so that two benches with the same trees are equal.
 fn add_piece(edit pieces: List<Tree>, piece: Tree) {
   claim pieces.has(piece) and every other in old pieces { pieces.has(other) }
+  claim every other in pieces { other == piece or (old pieces).has(other) }
   claim every kinship: Kinship {
     shows_kinship_in(pieces, kinship)
       == (shows_kinship_in(old pieces, kinship) or trees.shows_kinship(piece, kinship))
@@ -157,11 +164,26 @@ pub fn Bench.join(self, a: Tree, b: Tree) -> Bench {
   @regraft(second, first)
 }
 
-// Replaces all the trees with this one, which has no fossil twice. Those that it lacks lie loose.
+// Replaces all the trees with this one. The fossils that it lacks lie loose.
 pub fn Bench.build(self, tree: Tree) -> Bench {
+  proved require trees.fits_drawer(tree, @fossil_count)
+
+  claim if succeeds { result.fossil_count == @fossil_count }
+  claim if succeeds { has_only_tree(result.pieces, tree) and result != self }
+
+  // It's refused only if that's what the bench has already.
+  claim if fails { fails :already_built and has_only_tree(@pieces, tree) }
+
   var pieces: List<Tree> = [tree.oldest_first()]
-  for fossil in 0..@fossil_count {
-    if not tree.holds(:tip(fossil)) { add_piece(edit pieces, :tip(fossil)) }
+  for next in 0..@fossil_count {
+    invariant has_only_tree(pieces, tree)
+    invariant every fossil: Int {
+      appearances_in(pieces, fossil)
+        == if 0 <= fossil < next { 1 } else { appearances(tree, fossil) }
+    }
+
+    proof trees.has_the_tips_of_its_fossils(tree, next)
+    if not tree.holds(:tip(next)) { add_piece(edit pieces, :tip(next)) }
   }
 
   if pieces == @pieces { fail Refusal.already_built }

@@ -1,5 +1,5 @@
 // Reads a tree that's written as textbooks do, such as (A (B C)) or (A,(B,C));
-import ./trees { Tree }
+import ./trees { Tree, appearances }
 
 // Each bracket is a word of its own. So is a semicolon, unless it ends the text.
 pub fn words_of(text: Str) -> List<Text> {
@@ -26,14 +26,30 @@ pub fn is_one_tree(words: [Text]) -> Bool {
 // A word, once its meaning is known.
 pub type Token = open | close | fossil(Int)
 
-// The tokens have to be one tree. Each fork's sides stay in the order that they were written.
+// How a tree is written: each fork is a pair of brackets around just its two sides.
+pub spec fn written(tree: Tree) -> [Token] {
+  claim every fossil: Int {
+    result.count(token => token is :fossil(own) and own == fossil) == appearances(tree, fossil)
+  }
+
+  match tree {
+    :tip(fossil) => [:fossil(fossil)]
+    :fork(left, right) => [Token.open] + written(left) + written(right) + [Token.close]
+  }
+}
+
+// The tokens have to be one tree.
 pub fn tree_of(tokens: [Token]) -> Tree {
+  claim written(result) == tokens
+
   (tree, []) = first_tree(tokens) else panic("nothing follows the tree")
   tree
 }
 
 // Also returns the tokens that follow it.
 fn first_tree(tokens: [Token]) -> (Tree, [Token]) {
+  claim written(result.0) + result.1 == tokens
+
   match tokens[0] {
     :fossil(fossil) => (:tip(fossil), tokens[1..])
     :open => {

@@ -52,6 +52,10 @@ pub type Mistake =
 
 // A blank line is no command.
 pub fn parse(line: Str, drawer: Drawer, bench: Bench) -> Command? {
+  claim if succeeds and result is some(:build(tree)) {
+    trees.fits_drawer(tree, drawer.fossils.size)
+  }
+
   words = line.words().list()
   first = try words.first()
   verb = Verb.from_name(first.lower_ascii()) else fail Mistake.unknown_verb(first)
@@ -96,6 +100,20 @@ fn token(word: Str, drawer: Drawer) -> Token {
 }
 
 fn written_tree(text: Str, drawer: Drawer, bench: Bench) -> Tree {
+  claim if succeeds { trees.fits_drawer(result, drawer.fossils.size) }
+
+  // Written out again, the tree is just what was typed, bracket for bracket and fossil for fossil.
+  claim if succeeds {
+    brackets.written(result).size == brackets.words_of(text).size
+      and every at, word in brackets.words_of(text) {
+        match brackets.written(result)[at] {
+          :open => word == "("
+          :close => word == ")"
+          :fossil(named) => labels.find_fossil(drawer, word) == named
+        }
+      }
+  }
+
   words = brackets.words_of(text)
   if not brackets.is_one_tree(words) { fail Mistake.wrong_words(:build) }
   tokens = words.map(word => token(word, drawer))

@@ -4,12 +4,15 @@ import ./commands { Command, Mistake }
 import ./games { Game }
 import ./puzzles { Level }
 import ./reports
+import ./trees
 
 pub type Reply = say(List<Text>) | leave
 
 spec fn is_refused(command: Command, bench: Bench) -> Bool {
   match command {
     :join(a, b) => not (bench.join(a, b) returns _)
+    :build(tree) =>
+      not (trees.fits_drawer(tree, bench.fossil_count) and bench.build(tree) returns _)
     :move(limb, target) => not (bench.regraft(limb, target) returns _)
     :cut(limb) => not (bench.cut(limb) returns _)
     :root(limb) => not (bench.root(limb) returns _)
@@ -40,6 +43,8 @@ pub fn respond(edit game: Game, line: Str) -> Reply {
 }
 
 fn perform(edit game: Game, command: Command) -> Reply {
+  proved require if command is :build(tree) { trees.fits_drawer(tree, game.bench.fossil_count) }
+
   // A refused move changes nothing, so it isn't one to undo. Nor is a command that only looks.
   claim if fails { game == old game }
   claim if command is :tree | :look(_) | :changes | :time | :hint | :answer | :help | :quit {
@@ -50,6 +55,11 @@ fn perform(edit game: Game, command: Command) -> Reply {
   spec bench = old game.bench
   claim match command {
     :join(a, b) => if bench.join(a, b) returns next {
+      succeeds and game.bench == next
+    } else {
+      fails
+    }
+    :build(tree) => if bench.build(tree) returns next {
       succeeds and game.bench == next
     } else {
       fails
@@ -69,7 +79,7 @@ fn perform(edit game: Game, command: Command) -> Reply {
   }
 
   // Each move leaves the bench that it was made on for `undo`, which brings back the latest.
-  claim if succeeds and command is :join(_, _) | :move(_, _) | :cut(_) | :root(_) {
+  claim if succeeds and command is :join(_, _) | :build(_) | :move(_, _) | :cut(_) | :root(_) {
     game.puzzle == old game.puzzle and game.past == old game.past + [old game.bench]
   }
 

@@ -18,6 +18,13 @@ pub spec fn has_no_repeats(tree: Tree) -> Bool {
   every fossil: Int { appearances(tree, fossil) <= 1 }
 }
 
+// The tree has no fossil twice, and none that a drawer of this size lacks.
+pub spec fn fits_drawer(tree: Tree, size: Int) -> Bool {
+  every fossil: Int {
+    appearances(tree, fossil) <= if 0 <= fossil < size { 1 } else { 0 }
+  }
+}
+
 pub spec fn tip_count(tree: Tree) -> Int {
   claim result >= 1
 
@@ -42,6 +49,14 @@ pub spec fn is_fork_of(fork: Tree, a: Tree, b: Tree) -> Bool {
 // Both limbs are in the tree, whole, and each is the other's closest relative.
 pub spec fn has_sisters(tree: Tree, a: Tree, b: Tree) -> Bool {
   has_limb(tree, :fork(a, b)) or has_limb(tree, :fork(b, a))
+}
+
+// Each fork of one tree is a fork of the other, with just the same two sides, in either order.
+pub spec fn differs_only_in_order(a: Tree, b: Tree) -> Bool {
+  :fork(a_left, a_right) = a else return a == b
+  :fork(b_left, b_right) = b else return false
+  (differs_only_in_order(a_left, b_left) and differs_only_in_order(a_right, b_right))
+    or (differs_only_in_order(a_left, b_right) and differs_only_in_order(a_right, b_left))
 }
 
 // One statement about kinship: fossils `a` and `b` are on a limb that `outsider` isn't on. A tree
@@ -91,6 +106,9 @@ pub fn joined(take a: Tree, take b: Tree) -> Tree {
 
 // The same tree, with the older side of every fork first.
 pub fn Tree.oldest_first(self) -> Tree {
+  claim differs_only_in_order(result, self)
+  claim every fossil: Int { appearances(result, fossil) == appearances(self, fossil) }
+
   if self is :fork(left, right) { joined(left.oldest_first(), right.oldest_first()) } else { self }
 }
 

@@ -33,3 +33,14 @@ pub proof fn has_the_limbs_of_its_limbs(tree: Tree, limb: Tree, twig: Tree) {
     has_the_limbs_of_its_limbs(right, limb, twig)
   }
 }
+
+pub proof fn has_the_tips_of_its_fossils(tree: Tree, fossil: Int) {
+  require Int.min_value() <= fossil <= Int.max_value()
+
+  claim has_limb(tree, :tip(fossil)) == (appearances(tree, fossil) > 0)
+
+  if tree is :fork(left, right) {
+    has_the_tips_of_its_fossils(left, fossil)
+    has_the_tips_of_its_fossils(right, fossil)
+  }
+}
