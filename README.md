@@ -33,6 +33,7 @@ your trees.
 | Type | To |
 |-|-|
 | `join X Y` | give the whole trees that X and Y are in a common ancestor |
+| `build (A (B ...))` | write out a whole tree, with each fork in brackets |
 | `move X Y` | cut off limb X, and regraft it as Y's closest relative |
 | `cut X`, `undo` | leave a limb loose, or take back a move |
 | `root X` | turn X's tree so that X branches off first |
@@ -42,6 +43,18 @@ your trees.
 | `hint`, `answer` | name a trait that evolves twice, or show the tree that set par |
 | `next`, `new [1-5]` | go on after a win, or open a fresh drawer |
 | `help`, `quit` | list the commands, or leave |
+
+## A tree in one line
+If you've worked out a tree on paper, type it as textbooks do. This is the tree that's drawn above:
+
+    build (A (B ((C E) D)))
+
+Each pair of brackets is a fork, and holds its two sides in either order. A side is a fossil's letter
+or name, or another fork. Commas count as spaces and a semicolon may end the line, so
+`build (A,(B,((C,E),D)));` is the same tree.
+
+It replaces whatever trees you had, and one `undo` brings them back. Any fossils that you leave out
+lie loose, and a tree that names a fossil twice is refused.
 
 ## Which way up?
 Traits can say who is related to whom, but not where the story starts: feathers that are gained
@@ -91,19 +104,23 @@ named below, if the game doesn't crash. Putting those parts on your screen is on
   preserved, and its cell shows `?`. A trait that no fossil is seen to lack costs nothing.
 
 **Moves**
-- Every fossil is in your trees exactly once, after any joins, moves, cuts, roots and undos.
+- Every fossil is in your trees exactly once, after any joins, builds, moves, cuts, roots and undos.
 - A move puts the limb where you asked, whole. `join` makes the two trees the two sides of a new
   one, `cut` leaves the limb as a tree of its own, and `move X Y` makes X the closest relative of Y,
   or of the rest of Y if X was a part of it.
-- A move disturbs nothing else. The fossils outside a moved or cut limb are related to one another
-  just as they were, and a join leaves every other tree alone.
+- A `join`, `move` or `cut` disturbs nothing else. The fossils outside a moved or cut limb are
+  related to one another just as they were, and a join leaves every other tree alone.
+- After a `build` that's accepted, each pair of brackets is a fork with just the two sides that it
+  held, and every fossil outside that tree is loose. Splitting the line into brackets and words is
+  only tested.
 - `root X` makes X, whole, one side of its tree's first fork, and leaves every other tree alone. The
   tree keeps its fossils, and a branch parts two of them from two others just when one did before.
   Each trait changes as often as it did, so rooting never wins or loses a drawer.
-- A move is refused only if it's impossible, or the limb or the root is there already.
+- A move that has been read is refused only if it's impossible, or the limb, the root or the whole
+  tree is there already.
 - `undo` brings back your trees exactly as they were before the latest move that you haven't taken
-  back, and does nothing if there's none. A refused move, a line that isn't read as a command, or a
-  command that only shows something leaves the game as it was.
+  back, and does nothing if there's none. A whole `build` is one move. A refused move, a line that
+  isn't read as a command, or a command that only shows something leaves the game as it was.
 
 **Winning and hints**
 - You win exactly when all the fossils are in one tree, and its score is par or less. The line that
@@ -129,6 +146,8 @@ named below, if the game doesn't crash. Putting those parts on your screen is on
 ## What's only tested
 - Reading commands, handing each one on to be carried out, and which limb a letter, a name or a
   number stands for.
+- That `build` reads every tree of the right form that names no fossil twice, and which fault it
+  reports in any other line. The form is tried on every line of up to ten brackets and words.
 - That each reply is made of the right parts: for example, that `hint` prints the hint with its
   changes, and that a move is followed by your own trees and your score.
 - The layout of the drawing and of the list of changes: each cell's row and column, the branches,
@@ -137,8 +156,8 @@ named below, if the game doesn't crash. Putting those parts on your screen is on
 - The lines that `time` prints, the order of its gaps, which of several equally good moves it
   suggests, and that `root A` always saves some time. The same script checks each of its replies.
 - When you're told that a story may run backwards.
-- That the older side of a fork stays on top. Refusing every `move` that would change nothing
-  depends on that.
+- That the older side of a fork stays on top. Refusing every `move` or `build` that would change
+  nothing depends on that.
 - Which history is shown when several are equally cheap, and which trait a hint prefers.
 - The rest of a hint's words, including which other last line you get at par or under, and all else
   that's printed. test/play_by_sight.py plays the built game from its output alone, and checks each
