@@ -88,8 +88,9 @@ and your tree may well have less ghost time than the one that set par. Ages neve
 par, hints or winning.
 
 ## What's proved
-The proofs cover carrying out a command that has been read, and the parts of its reply that are
-named below, if the game doesn't crash. Putting those parts on your screen is only tested.
+These rules are proved of what the game does once it has understood your command, as long as it
+doesn't crash. Reading what you type is only tested. So is putting the reply on your screen,
+including the names that it prints for traits and limbs.
 
 **Scores and changes**
 - The score is the exact minimum for your tree: for each trait, no history that fits the fossils has
@@ -97,11 +98,10 @@ named below, if the game doesn't crash. Putting those parts on your screen is on
 - The changes explain the fossils, and there are as many as the score counts. Each is on a limb of
   your trees. Follow them from the first ancestor, and nothing gains a trait that it had or loses
   one that it lacked, and each fossil ends up with what it's seen to have.
-- A cell of the drawing has `+` exactly when its trait is gained on its limb, and `-` exactly when
-  it's lost. In `changes` and in a hint, each change has a line that says "gained" or "lost" in the
-  same way. Laying out those cells and lines is only tested.
-- A missing trait fits a history either way, so it never costs more than it would if it had been
-  preserved, and its cell shows `?`. A trait that no fossil is seen to lack costs nothing.
+- The drawing marks a gain with `+` and a loss with `-`, and marks nothing else that way. In
+  `changes` and in a hint, each change has a line that rightly says "gained" or "lost".
+- A missing trait is shown as `?`, and counts as present or absent, whichever is cheaper. So it
+  never costs more than if it had been preserved. A trait that no fossil is seen to lack is free.
 
 **Moves**
 - Every fossil is in your trees exactly once, after any joins, builds, moves, cuts, roots and undos.
@@ -111,21 +111,20 @@ named below, if the game doesn't crash. Putting those parts on your screen is on
 - A `join`, `move` or `cut` disturbs nothing else. The fossils outside a moved or cut limb are
   related to one another just as they were, and a join leaves every other tree alone.
 - After a `build` that's accepted, each pair of brackets is a fork with just the two sides that it
-  held, and every fossil outside that tree is loose. Splitting the line into brackets and words is
-  only tested.
+  held, and every fossil outside that tree is loose.
 - `root X` makes X, whole, one side of its tree's first fork, and leaves every other tree alone. The
-  tree keeps its fossils, and a branch parts two of them from two others just when one did before.
-  Each trait changes as often as it did, so rooting never wins or loses a drawer.
-- A move that has been read is refused only if it's impossible, or the limb, the root or the whole
-  tree is there already.
+  tree keeps its fossils and its branches, and only its root moves. Each trait changes as often as
+  it did, so rooting never wins or loses a drawer.
+- A move is refused only if it's impossible, or if you already have what it asks for.
 - `undo` brings back your trees exactly as they were before the latest move that you haven't taken
-  back, and does nothing if there's none. A whole `build` is one move. A refused move, a line that
-  isn't read as a command, or a command that only shows something leaves the game as it was.
+  back, and does nothing if there's none. A whole `build` is one move. A refused move, a mistyped
+  line, or a command that only shows something leaves the game as it was.
 
 **Winning and hints**
 - You win exactly when all the fossils are in one tree, and its score is par or less. The line that
-  gives your score has the right number, and ends "You win!" just then.
-- Every drawer has a tree that makes par.
+  gives your score has the right number, and ends "You win!" exactly when you've won.
+- Every drawer has a tree that makes par, since par is the score of its hidden tree. That this tree
+  holds all the fossils is checked each time a drawer is made.
 - `next` opens another drawer, with the same seed, exactly when your tree is winning and there's a
   next level. After that, or after `new`, there's nothing to undo.
 - The trait that a hint names changes at least twice in your trees, and one is named whenever there
@@ -135,19 +134,21 @@ named below, if the game doesn't crash. Putting those parts on your screen is on
   the fossils, has fewer changes than you have now.
 
 **Ghost time**
-- There's one gap for each fork. It names the younger side, and runs from the older side's age to
-  its own. The ghost time is exactly their sum, over all your trees.
-- The `root` or `move` that `time` chooses is accepted, saves exactly the time that's worked out for
+- Each fork has one gap, which leads to its younger side, and runs from the older side's age to the
+  younger's. The ghost time is exactly the sum of the gaps in all your trees.
+- The `root` or `move` that `time` suggests is accepted, saves exactly the time that's worked out for
   it, and doesn't raise your score. Writing it as a command for you to type is only tested.
-- It chooses `root A` exactly when the fossils are in one tree and A doesn't branch off first. In
-  any other tree of all the fossils, it chooses a `move` exactly when one saves time without raising
-  the score, and no such move saves more.
+- `time` suggests `root A` only when the fossils are in one tree and A doesn't branch off first.
+  That it always does so then is only tested.
+- If the fossils are in one tree and it doesn't suggest `root A`, it suggests the `move` that saves
+  most without raising your score, if any such move saves time.
 
 ## What's only tested
 - Reading commands, handing each one on to be carried out, and which limb a letter, a name or a
   number stands for.
-- That `build` reads every tree of the right form that names no fossil twice, and which fault it
-  reports in any other line. The form is tried on every line of up to ten brackets and words.
+- That `build` splits its line into the right brackets and words, that it reads every tree of the
+  right form that names no fossil twice, and which fault it reports in any other line. The form is
+  tried on every line of up to ten brackets and words.
 - That each reply is made of the right parts: for example, that `hint` prints the hint with its
   changes, and that a move is followed by your own trees and your score.
 - The layout of the drawing and of the list of changes: each cell's row and column, the branches,
