@@ -308,3 +308,53 @@ test "twelve fossils are typed in one line" with scenarios {
     ]
   })
 }
+
+test "build needs no space before its first bracket" with scenarios {
+  with_game(() => {
+    won = replies("--seed 0", ["build(A,(B,((C,E),D)));"])
+    expect won.contains("Score: 4 changes. That's par. You win!")
+    expect replies("--seed 0", [
+      "build(A,(B,((C,E),D)));",
+      "build (A (B ((C E) D)))",
+      "undo",
+      "undo",
+    ]) == "{won}You have that tree already.\n\n{loose_again()}There's no move to take back.\n\n"
+
+    usage = "Type \"build (A (B ...))\" to write out a whole tree, with each fork in brackets."
+    faults: List<(Str, Str)> = [
+      ("Build(E C)", "You have that tree already."),
+      ("build(A B C)", usage),
+      ("build(", usage),
+      ("build(A Zed)", "There's no fossil \"Zed\"."),
+      ("build((A C) Calo)", "You've named C Calovolans more than once."),
+    ]
+
+    joined = replies("--seed 0", ["join C E"])
+    for (line, reply) in faults {
+      expect replies("--seed 0", ["  BUILD(c e)", line, "undo"])
+        == "{joined}{reply}\n\n{loose_again()}"
+    }
+  })
+}
+
+// The reply to an undo that leaves every fossil loose, with seed 0.
+fn loose_again() -> Text {
+  replies("--seed 0", ["join A B", "undo"]).trim_prefix(replies("--seed 0", ["join A B"]))
+}
+
+test "no other word that runs into a bracket or a fossil is a command" with scenarios {
+  with_game(() => {
+    lines: List<(Str, Str)> = [
+      ("buildA", "buildA"),
+      ("builds(A B)", "builds(A"),
+      ("build,(A B)", "build,(A"),
+      ("join(A B)", "join(A"),
+      ("build)", "build)"),
+    ]
+
+    for (line, word) in lines {
+      expect replies("--seed 0", [line, "undo"])
+        == "There's no command \"{word}\". Try \"help\".\n\nThere's no move to take back.\n\n"
+    }
+  })
+}

@@ -99,7 +99,7 @@ test "a build that's refused or mistyped names its first fault, and changes noth
     ("build (a a)", "You've named A Altotitan more than once."),
     ("build ((a c) (Calo a))", "You've named C Caloraptor more than once."),
     ("build ((a b) (c (d b)))", "You've named B Brumosaurus more than once."),
-    ("build(a b)", "There's no command \"build(a\". Try \"help\"."),
+    ("builds(a b)", "There's no command \"builds(a\". Try \"help\"."),
   ]
 
   var game = Game.new(small_puzzle())
