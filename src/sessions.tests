@@ -1,3 +1,4 @@
+import random
 import ./ghosts
 import ./labels
 import ./samples { Shape, puzzle_with_losses, small_puzzle }
@@ -413,3 +414,50 @@ test "each fresh drawer has a seed of its own" {
 }
 
 test "a blank line gets no reply" { expect reply_to([each("", " \t")]).is_empty() }
+
+// The reply to a line and the game that it leaves, starting with A and C joined.
+fn outcome(line: Str) -> (Reply, Game) {
+  var game = Game.new(small_puzzle())
+  _ = respond(edit game, "join a c")
+  reply = respond(edit game, line)
+  (reply, game)
+}
+
+fn words_for(tree: trees.Tree) -> List<Text> {
+  match tree {
+    :tip(fossil) => ["{labels.letter(fossil)}"]
+    :fork(left, right) => ["("] + words_for(left) + words_for(right) + [")"]
+  }
+}
+
+table Slip  | word: Str {
+  open      | "("
+  close     | ")"
+  comma     | ","
+  semicolon | ";"
+  repeat    | "alto"
+  unknown   | "Zed"
+}
+
+type FossilCount = Int where 1 <= it <= 4
+
+test "in a build, right or wrong, a bracket means the same with or without a space beside it" (
+  shape: Shape,
+  size: FossilCount,
+  slip: (Size, Slip)?,
+  seed: Size,
+) {
+  var words = words_for(samples.tree_of(shape, size))
+  if slip is some((at, wrong)) { words[at % words.size] = wrong.word }
+  words.insert(0, each("build", "BUILD", "Build"))
+
+  var rng = random.new(seed), line = copy words[0]
+  for at in 1..words.size {
+    // `build)` is no command, so there a closing bracket does need its space.
+    may_touch = words[at - 1] is "(" | ")" or words[at] == "(" or (words[at] == ")" and at > 1)
+    if not may_touch or rng.below(2) == 0 { line.add(" ") }
+    line.add(words[at])
+  }
+
+  expect outcome(line) == outcome(words.join(" "))
+}
