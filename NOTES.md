@@ -31,6 +31,8 @@ literally, that can break rule 4 in two ways. The rule is kept in both.
 16. After a `build` that's accepted, each pair of brackets that I typed is a fork with just those two
     sides.
 17. One `undo` takes back a whole `build`, and one that's refused or mistyped changes nothing.
+18. A line that begins `build(` gets the same reply, and leaves the same trees, as it does with a
+    space before that bracket.
 
 ## Other rules
 - Ages don't affect the score, par, hints or winning. They order the drawer, date each change, give
@@ -59,7 +61,8 @@ literally, that can break rule 4 in two ways. The rule is kept in both.
   takes everything apart. It's refused if that leaves just what I have now, root and all.
 - In `build`, commas count as spaces, brackets need no space beside them, and fork numbers name
   nothing. One semicolon may end the line, and any other makes the form wrong. The word `build`
-  needs a space after it, or it's no command.
+  needs a space or `(` after it, so `buildA`, `build,(A B)` and `build)` are no commands. Nor is any
+  other command's word that runs into a bracket, as in `join(A B)`.
 - `build` reports one fault, however long the line: a wrong form, or else the first word that names
   no fossil, or else the first fossil to be named a second time.
 - Moving a limb to a fork that it's part of puts it beside the rest of that fork's limb.

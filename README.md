@@ -50,8 +50,8 @@ If you've worked out a tree on paper, type it as textbooks do. This is the tree 
     build (A (B ((C E) D)))
 
 Each pair of brackets is a fork, and holds its two sides in either order. A side is a fossil's letter
-or name, or another fork. Commas count as spaces and a semicolon may end the line, so
-`build (A,(B,((C,E),D)));` is the same tree.
+or name, or another fork. Commas count as spaces, a bracket needs no space beside it, and a semicolon
+may end the line, so `build(A,(B,((C,E),D)));` is the same tree.
 
 It replaces whatever trees you had, and one `undo` brings them back. Any fossils that you leave out
 lie loose, and a tree that names a fossil twice is refused.

@@ -56,7 +56,7 @@ pub fn parse(line: Str, drawer: Drawer, bench: Bench) -> Command? {
     trees.fits_drawer(tree, drawer.fossils.size)
   }
 
-  words = line.words().list()
+  words = words_of(line)
   first = try words.first()
   verb = Verb.from_name(first.lower_ascii()) else fail Mistake.unknown_verb(first)
   match (verb, words[1..]) {
@@ -81,6 +81,18 @@ pub fn parse(line: Str, drawer: Drawer, bench: Bench) -> Command? {
     (:quit, []) => :quit
     else => fail Mistake.wrong_words(verb)
   }
+}
+
+// Spaces separate words, and `build` also ends at an opening bracket.
+fn words_of(line: Str) -> List<Str> {
+  var words = line.words().list()
+  first = words.first() else return words
+  if first.cut('(') is (verb, some(_)) and verb.equals_no_case_ascii(Verb.build.name) {
+    words[0] = first[verb.size..]
+    words.insert(0, verb)
+  }
+
+  words
 }
 
 fn limb(word: Str, drawer: Drawer, bench: Bench) -> Tree {
