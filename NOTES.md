@@ -33,6 +33,8 @@ literally, that can break rule 4 in two ways. The rule is kept in both.
 17. One `undo` takes back a whole `build`, and one that's refused or mistyped changes nothing.
 18. A line that begins `build(` gets the same reply, and leaves the same trees, as it does with a
     space before that bracket.
+19. Swapping one kind of space for another never changes the reply to a line, or what it does to my
+    trees.
 
 ## Other rules
 - Ages don't affect the score, par, hints or winning. They order the drawer, date each change, give
@@ -56,6 +58,8 @@ literally, that can break rule 4 in two ways. The rule is kept in both.
 - Play goes on after a win. `next` needs the tree to be winning now, and keeps the seed. `new` takes
   a fresh seed. Neither asks first, and neither can be undone.
 - Commands may be in either case, any start of a fossil's name will do, and `move X to Y` is a move.
+- Only a line feed ends a line. Unicode's other line breaks, such as U+0085 and U+2028, count as
+  spaces. A line of nothing but spaces gets no reply.
 - A move that's impossible or would change nothing is refused, and isn't one to undo.
 - `build` is a move, and replaces all my trees. Fossils that it doesn't name lie loose, so `build A`
   takes everything apart. It's refused if that leaves just what I have now, root and all.

@@ -1,7 +1,8 @@
 // Reads a tree that's written as textbooks do, such as (A (B C)) or (A,(B,C));
 import ./trees { Tree, appearances }
 
-// Each bracket is a word of its own. So is a semicolon, unless it ends the text.
+// Each bracket is a word of its own. So is a semicolon, unless it ends the text. The text's
+// spaces have to be ASCII ones, as they are once a command's words have been joined again.
 pub fn words_of(text: Str) -> List<Text> {
   spaced = text.replace(",", " ").replace("(", " ( ").replace(")", " ) ").replace(";", " ; ")
   spaced.trim_end().trim_suffix(";").words().map(word => "{word}")

@@ -1,4 +1,5 @@
 // Reads a line that the player typed.
+import unicode
 import ./benches { Bench }
 import ./brackets { Token }
 import ./drawers { Drawer }
@@ -83,9 +84,9 @@ pub fn parse(line: Str, drawer: Drawer, bench: Bench) -> Command? {
   }
 }
 
-// Spaces separate words, and `build` also ends at an opening bracket.
+// Any of Unicode's white space separates words, and `build` also ends at an opening bracket.
 fn words_of(line: Str) -> List<Str> {
-  var words = line.words().list()
+  var words = unicode.words(line)
   first = words.first() else return words
   if first.cut('(') is (verb, some(_)) and verb.equals_no_case_ascii(Verb.build.name) {
     words[0] = first[verb.size..]
