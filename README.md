@@ -150,6 +150,8 @@ including the names that it prints for traits and limbs.
 ## What's only tested
 - Reading commands, handing each one on to be carried out, and which limb a letter, a name or a
   number stands for.
+- That the kind of space never matters, which is tried with each of Unicode's 25 in every command,
+  and that `build(` is answered just as `build (` is.
 - That `build` splits its line into the right brackets and words, that it reads every tree of the
   right form that names no fossil twice, and which fault it reports in any other line. The form is
   tried on every line of up to ten brackets and words.

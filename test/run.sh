@@ -27,6 +27,14 @@ expect_text 'Type "build (A (B ...))" to write out a whole tree'
 expect_text 'no fossil "Zed"'
 expect_text 'named B Bathysaurus more than once'
 
+# So does one with no space after `build`, and a winning tree with a million no-break spaces in it.
+{
+  printf 'build'; repeated '(A,'; printf 'Zed'; repeated ')'; echo
+  printf 'build(A'; repeated "$(printf '\302\240')"; echo '(B ((C E) D)))'
+} | "$PROGRAM" --seed 0 > out
+expect_text 'no fossil "Zed"'
+expect_text 'You win!'
+
 # Input that can't be read, here a folder, isn't taken for the end of the input.
 status=0
 "$PROGRAM" < . > /dev/null 2> out || status=$?
