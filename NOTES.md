@@ -1,12 +1,7 @@
 # Notes
 
 ## Open questions about the spec
-The ticket for `build` accepts any tree of the right form, and replaces my trees with it. Taken
-literally, that can break rule 4 in two ways. The rule is kept in both.
-1. What should a tree that names a fossil twice get? It's refused, in words that the ticket doesn't
-   give: `You've named C Calovolans more than once.`
-2. What about a tree that leaves fossils out? It's accepted, and each of those lies loose, even if
-   it was joined to another before. Should it be refused instead, as not "a whole tree"?
+None.
 
 ## Rules that must always hold
 1. My score is the exact minimum number of changes that my tree needs.
@@ -68,7 +63,8 @@ literally, that can break rule 4 in two ways. The rule is kept in both.
   needs a space or `(` after it, so `buildA`, `build,(A B)` and `build)` are no commands. Nor is any
   other command's word that runs into a bracket, as in `join(A B)`.
 - `build` reports one fault, however long the line: a wrong form, or else the first word that names
-  no fossil, or else the first fossil to be named a second time.
+  no fossil, or else the first fossil to be named a second time, as in
+  `You've named C Calovolans more than once.`
 - Moving a limb to a fork that it's part of puts it beside the rest of that fork's limb.
 - `root X` is a move. It refuses a loose fossil or a whole tree as not attached, and either side of
   a first fork because the root is there already.
