@@ -44,9 +44,10 @@ your trees.
 | `next`, `new [1-5]` | go on after a win, or open a fresh drawer |
 | `help`, `quit` | list the commands, or leave |
 
-Any character that Unicode calls white space counts as a space, including the no-break spaces in text
-that's pasted from a web page. Other invisible characters, such as the zero-width space U+200B, don't:
-they're read as part of a word. So if a pasted line looks right and is turned away, type it afresh.
+Any character that Unicode calls white space counts as a space, including the no-break spaces in
+text that's pasted from a web page. Other invisible characters, such as the zero-width space U+200B,
+don't: they're read as part of a word. So if a pasted line looks right and is turned away, type it
+afresh.
 
 ## A tree in one line
 If you've worked out a tree on paper, type it as textbooks do. This is the tree that's drawn above:
