@@ -2,8 +2,12 @@
 
 A puzzle for the terminal. You get a drawer of invented fossils, each with an age and some traits,
 a few of which weren't preserved. Join them into one family tree, and regraft its limbs, so that
-feathers, beaks, small bodies and the rest have to change as few times as possible. Meet or beat par
-to win. There are five levels, from 5 fossils to 12, and each seed makes new drawers.
+feathers, beaks, small bodies and the rest have to change as few times as possible.
+
+Your *score* is the fewest changes that your tree needs. Each drawer's creatures were made to evolve
+along a hidden tree, and that tree's score is *par*. You win with any tree of all the fossils that
+scores par or less. A better tree than the hidden one may exist, so par can sometimes be beaten.
+There are five levels, from 5 fossils to 12, and each seed makes new drawers.
 
     stet build
     tmp/main                      # start at the first drawer
