@@ -1,6 +1,8 @@
+// Which trait `hint` names, and what it says of it.
 import ./benches { Bench }
 import ./drawers { Drawer, Trait }
 import ./parsimony { Mark }
+import ./players { joined_game, play, small_game }
 import ./puzzles { Level, Puzzle }
 import ./reports
 import ./samples { Shape, bench_of, pair, small_puzzle, tree_of }
@@ -111,4 +113,67 @@ test "near par, a hint's last line is true of the player's score" (
       expect said == "There's {tree}."
     }
   }
+}
+
+test "a hint names a trait that evolves twice, and says where" {
+  expect play(small_game(), ["join a c", "join b d", "join 1 2", "hint"]).reply() == [
+    "Your tree makes \"feathers\" evolve twice:",
+    "  gained at C Caloraptor, by 120 million years ago",
+    "  gained at D Dulcipasser, by 9 million years ago",
+    "You can do better: there's a tree at par in which it changes once.",
+  ]
+  expect play(small_game(), ["hint"]).reply()
+    == ["No trait evolves twice.", "0 changes so far, with 3 joins to go. Par is 3."]
+}
+
+test "a hint on a winning tree says that the tree at par scores no lower" {
+  // This one beats par by 1, and no tree scores less.
+  expect play(joined_game(:third, 31, "F H, B F, B E, B G, B C, B D, A B"), ["hint"]).reply() == [
+    "Your tree makes \"beak\" evolve twice:",
+    "  gained at H Halopasser, by 27 million years ago",
+    "  gained at E Echinodon, by 116 million years ago",
+    "There's a tree at par in which it changes once, but its score is no lower.",
+  ]
+  expect play(joined_game(:second, 9, "B D, E G, C E, C F, B C, A B"), ["hint"]).reply() == [
+    "Your tree makes \"tail club\" evolve twice:",
+    "  gained at D Dendrodon, by 116 million years ago",
+    "  gained at F Fulvidraco, by 42 million years ago",
+    "There's a tree at par in which it changes once, but its score is no lower.",
+  ]
+}
+
+test "a hint on unfinished trees that aren't over par promises nothing" {
+  expect play(joined_game(:second, 9, "B D, E G, C E, C F, B C"), ["hint"]).reply() == [
+    "Your tree makes \"tail club\" evolve twice:",
+    "  gained at D Dendrodon, by 116 million years ago",
+    "  gained at F Fulvidraco, by 42 million years ago",
+    "There's a tree at par in which it changes once.",
+  ]
+  expect play(joined_game(:third, 31, "F H, B F, B E, B G, B C, B D"), ["hint"]).last_line()
+    == "There's a tree at par in which it changes once."
+}
+
+test "a hint over par says that you can do better, finished or not" {
+  expect play(joined_game(:second, 9, "F G, E F, D E, C D, B C, A B"), ["hint"]).reply() == [
+    "Your tree makes \"feathers\" evolve 3 times:",
+    "  gained at C Cupripteryx, by 144 million years ago",
+    "  gained at E Elatopasser, by 100 million years ago",
+    "  gained at G Glaucopasser, by 8 million years ago",
+    "You can do better: there's a tree at par in which it changes once.",
+  ]
+  expect play(joined_game(:second, 9, "A G, B E, A B"), ["hint"]).reply() == [
+    "Your tree makes \"feathers\" evolve twice:",
+    "  gained at G Glaucopasser, by 8 million years ago",
+    "  gained at E Elatopasser, by 100 million years ago",
+    "You can do better: there's a tree at par in which it changes once.",
+  ]
+}
+
+test "a trait that changes as often in the tree that set par may be no mistake" {
+  expect play(joined_game(:second, 9, "D F, B D, E G, C E, B C, A B"), ["hint"]).reply() == [
+    "Your tree makes \"nose horn\" evolve twice:",
+    "  gained at B Bellidraco, by 176 million years ago",
+    "  gained at D Dendrodon, by 116 million years ago",
+    "That may be no mistake: there's a tree at par in which it changes twice.",
+  ]
 }

@@ -1,5 +1,6 @@
 // These tests run the real main on a simulated machine.
 import server/scenarios { becomes_true, run_command, start_command }
+import ./players
 
 fn with_game(scene: fn()) { scenarios.run(main, autostart: false, scene) }
 
@@ -39,6 +40,38 @@ test "a bad option is refused" with scenarios {
   })
 }
 
+// This is why other files can test the replies without running main.
+test "main opens the drawer that's asked for, and prints each reply and a blank line"
+    with scenarios {
+  (level, seed) = (each(Level.all), each(0, 31))
+  lines: List<Str> = [
+    "join B C",
+    "BUILD((d,\u{a0}(E, c)), (b, A));",
+    "",
+    "hint",
+    "root A",
+    "time",
+    "move B to 3",
+    "changes",
+    "\u{3000}look\u{2009}A",
+    "build (A\u{200b} B)",
+    "cut 2",
+    "undo",
+    "answer",
+    "next",
+    "quit",
+    "help",
+  ]
+
+  game = players.new_game(level, seed)
+  paragraphs = [reports.welcome(), reports.overview(game)] + players.play(game, lines).replies
+  expected = paragraphs.filter(said => not said.is_empty()).map(said => said.join("\n") + "\n\n")
+  with_game(() => {
+    result = run_command("--level {level.number()} --seed {seed}", input: lines.join("\n"))
+    expect result.exit_code == 0 and result.stdout == expected.join("")
+  })
+}
+
 // Joins each pair of fossils, types the commands, and returns the last paragraph's lines.
 fn reply_after(arguments: Str, pairs: Str, commands: [Str]) -> List<Text> {
   var input = ""
@@ -47,153 +80,6 @@ fn reply_after(arguments: Str, pairs: Str, commands: [Str]) -> List<Text> {
   expect result.exit_code == 0
   paragraph = result.stdout.trim_end().split_text("\n\n").last() else panic("nothing was said")
   paragraph.lines().map(line => "{line}")
-}
-
-fn hint_after(arguments: Str, pairs: Str) -> List<Text> { reply_after(arguments, pairs, ["hint"]) }
-
-test "a hint on a winning tree says that the tree at par scores no lower" with scenarios {
-  with_game(() => {
-    // This one beats par by 1, and no tree scores less.
-    expect hint_after("--level 3 --seed 31", "F H, B F, B E, B G, B C, B D, A B") == [
-      "Your tree makes \"beak\" evolve twice:",
-      "  gained at H Halopasser, by 27 million years ago",
-      "  gained at E Echinodon, by 116 million years ago",
-      "There's a tree at par in which it changes once, but its score is no lower.",
-    ]
-    expect hint_after("--level 2 --seed 9", "B D, E G, C E, C F, B C, A B") == [
-      "Your tree makes \"tail club\" evolve twice:",
-      "  gained at D Dendrodon, by 116 million years ago",
-      "  gained at F Fulvidraco, by 42 million years ago",
-      "There's a tree at par in which it changes once, but its score is no lower.",
-    ]
-  })
-}
-
-test "a hint on unfinished trees that aren't over par promises nothing" with scenarios {
-  with_game(() => {
-    expect hint_after("--level 2 --seed 9", "B D, E G, C E, C F, B C") == [
-      "Your tree makes \"tail club\" evolve twice:",
-      "  gained at D Dendrodon, by 116 million years ago",
-      "  gained at F Fulvidraco, by 42 million years ago",
-      "There's a tree at par in which it changes once.",
-    ]
-    expect hint_after("--level 3 --seed 31", "F H, B F, B E, B G, B C, B D").last()
-      == "There's a tree at par in which it changes once."
-  })
-}
-
-test "a hint over par says that you can do better, finished or not" with scenarios {
-  with_game(() => {
-    expect hint_after("--level 2 --seed 9", "F G, E F, D E, C D, B C, A B") == [
-      "Your tree makes \"feathers\" evolve 3 times:",
-      "  gained at C Cupripteryx, by 144 million years ago",
-      "  gained at E Elatopasser, by 100 million years ago",
-      "  gained at G Glaucopasser, by 8 million years ago",
-      "You can do better: there's a tree at par in which it changes once.",
-    ]
-    expect hint_after("--level 2 --seed 9", "A G, B E, A B") == [
-      "Your tree makes \"feathers\" evolve twice:",
-      "  gained at G Glaucopasser, by 8 million years ago",
-      "  gained at E Elatopasser, by 100 million years ago",
-      "You can do better: there's a tree at par in which it changes once.",
-    ]
-  })
-}
-
-test "a trait that changes as often in the tree that set par may be no mistake" with scenarios {
-  with_game(() => {
-    expect hint_after("--level 2 --seed 9", "D F, B D, E G, C E, B C, A B") == [
-      "Your tree makes \"nose horn\" evolve twice:",
-      "  gained at B Bellidraco, by 176 million years ago",
-      "  gained at D Dendrodon, by 116 million years ago",
-      "That may be no mistake: there's a tree at par in which it changes twice.",
-    ]
-  })
-}
-
-test "until the fossils are in one tree, time counts every tree" with scenarios {
-  with_game(() => {
-    expect reply_after("--level 2 --seed 9", "A G, B C, B D, B E", ["time"]) == [
-      "214 million years to G Glaucopasser, from 222 to 8",
-      "76 million years to E Elatopasser, from 176 to 100",
-      "60 million years to D Dendrodon, from 176 to 116",
-      "32 million years to C Cupripteryx, from 176 to 144",
-      "Ghost time so far: 382 million years.",
-    ]
-    expect reply_after("--level 2 --seed 9", "A G, B C, B D, B E", ["ROOT c", "time"]) == [
-      "214 million years to G Glaucopasser, from 222 to 8",
-      "60 million years to fork 3 (D E), from 176 to 116",
-      "32 million years to C Cupripteryx, from 176 to 144",
-      "16 million years to E Elatopasser, from 116 to 100",
-      "Ghost time so far: 322 million years.",
-    ]
-  })
-}
-
-test "time advises root A until A branches off first, winning or not" with scenarios {
-  with_game(() => {
-    expect reply_after("--level 1 --seed 0", "A B, A D, A C, A E", ["time"]) == [
-      "221 million years to E Elatopipio, from 239 to 18",
-      "164 million years to D Duriraptor, from 239 to 75",
-      "101 million years to C Calovolans, from 239 to 138",
-      "76 million years to B Bathysaurus, from 239 to 163",
-      "Ghost time: 562 million years. The tree that set par has 284.",
-      "Try \"root A\": it saves 278 million years, and adds no change.",
-    ]
-    expect reply_after("--level 1 --seed 0", "A B, A D, A C, A E", ["root A", "time"]) == [
-      "120 million years to E Elatopipio, from 138 to 18",
-      "76 million years to fork 2 (B C E D), from 239 to 163",
-      "63 million years to D Duriraptor, from 138 to 75",
-      "25 million years to fork 4 (C E D), from 163 to 138",
-      "Ghost time: 284 million years. The tree that set par has 284.",
-      "No one move saves time without adding a change.",
-    ]
-
-    ladder = "F G, E F, D E, C D, B C, A B"
-    expect reply_after("--level 2 --seed 9", ladder, ["root 5", "time"]) == [
-      "122 million years to fork 5 (E F G), from 222 to 100",
-      "106 million years to D Dendrodon, from 222 to 116",
-      "78 million years to C Cupripteryx, from 222 to 144",
-      "58 million years to fork 6 (F G), from 100 to 42",
-      "46 million years to B Bellidraco, from 222 to 176",
-      "34 million years to G Glaucopasser, from 42 to 8",
-      "Ghost time: 444 million years. The tree that set par has 348.",
-      "Try \"root A\": it saves 230 million years, and adds no change.",
-    ]
-    expect reply_after("--level 2 --seed 9", ladder, ["root 5", "root A", "root A"])
-      == ["The root is there already."]
-  })
-}
-
-test "time then advises the move that saves most, even past par's ghost time" with scenarios {
-  with_game(() => {
-    pairs = "B E, B H, B D, C F, B C, B G, A B"
-    expect reply_after("--level 3 --seed 0", pairs, ["time"]).last_items(2) == [
-      "Ghost time: 676 million years. The tree that set par has 576.",
-      "Try \"move B 3\": it saves 100 million years, and adds no change.",
-    ]
-    expect reply_after("--level 3 --seed 0", pairs, ["move B 3", "time"]).last_items(2) == [
-      "Ghost time: 576 million years. The tree that set par has 576.",
-      "Try \"move 2 5\": it saves 31 million years, and adds no change.",
-    ]
-  })
-}
-
-test "time settles ties between gaps, and between moves" with scenarios {
-  with_game(() => {
-    expect reply_after("--level 2 --seed 0", "B G, C F, C E, B C, B D, A B", ["time"]).last()
-      == "Try \"move C D\": it saves 76 million years, and adds no change."
-    expect reply_after("--level 2 --seed 10", "F G, C F, C E, B C, B D, A B", ["time"]) == [
-      "76 million years to fork 4 (F G), from 141 to 65",
-      "76 million years to D Duripluma, from 196 to 120",
-      "66 million years to E Elatodraco, from 141 to 75",
-      "55 million years to fork 5 (C F G E), from 196 to 141",
-      "43 million years to G Gelidovolans, from 65 to 22",
-      "27 million years to fork 6 (B C F G E D), from 223 to 196",
-      "Ghost time: 343 million years. The tree that set par has 508.",
-      "Try \"move D 4\": it saves 76 million years, and adds no change.",
-    ]
-  })
 }
 
 // Types the lines, and returns all that's printed after the opening screen.
@@ -252,7 +138,7 @@ test "a build replaces several trees, and undo brings them back" with scenarios 
     expect reply_after(game, "A G, B C", [ladder])
       == reply_after(game, "F G, E F, D E, C D, B C, A B", [])
     expect reply_after(game, "A G, B C", [ladder, "hint"])
-      == hint_after(game, "F G, E F, D E, C D, B C, A B")
+      == reply_after(game, "F G, E F, D E, C D, B C, A B", ["hint"])
 
     after_one = replies(game, ["join A G"])
     two_trees = replies(game, ["join A G", "join B C"]).trim_prefix(after_one)

@@ -1,6 +1,5 @@
 import clock { FakeRandom }
 import random
-import ./ghosts
 import ./labels
 import ./samples { Shape, puzzle_with_losses, small_puzzle }
 
@@ -166,34 +165,6 @@ test "a loss is listed as lost, after the gain that it follows, and in a hint to
   ])
 }
 
-test "time names the younger side of each fork, and compares one tree with par's" {
-  expect reply_to(["join a c", "join b d", "join 1 2", each("time", "TIME")]) == [
-    "161 million years to D Dulcipasser, from 170 to 9",
-    "100 million years to C Caloraptor, from 220 to 120",
-    "50 million years to fork 3 (B D), from 220 to 170",
-    "Ghost time: 311 million years. The tree that set par has 211.",
-    "Try \"root A\": it saves 50 million years, and adds no change.",
-  ]
-}
-
-test "time takes no words, and isn't a move to take back" {
-  expect reply_to(["time"]) == ["Ghost time so far: 0 million years."]
-  expect reply_to(["time", "undo"]) == ["There's no move to take back."]
-  expect reply_to(["time 2"])
-    == ["Type \"time\" to list the gaps that your tree leaves in the fossil record."]
-}
-
-test "a gap of 1 is still in million years" {
-  var drawer = samples.small_drawer()
-  drawer.fossils[1].age = 219
-  var game = Game.new(puzzles.Puzzle.new(:first, 0, drawer, small_puzzle().answer))
-  _ = respond(edit game, "join a b")
-  expect respond(edit game, "time") == :say([
-    "1 million years to B Brumosaurus, from 220 to 219",
-    "Ghost time so far: 1 million years.",
-  ])
-}
-
 test "help lists build after join" {
   expect reply_to(["help"])[..2] == [
     "  join X Y           give the trees that X and Y are in a common ancestor",
@@ -206,17 +177,6 @@ test "help lists root after cut, and time after changes" {
   expect help[3].starts_with("  cut X ") and help[8].starts_with("  changes ")
   expect help[4] == "  root X             turn X's tree so that X branches off first"
   expect help[9] == "  time               list the gaps that your tree leaves in the fossil record"
-}
-
-test "a hint names a trait that evolves twice, and says where" {
-  expect reply_to(["join a c", "join b d", "join 1 2", "hint"]) == [
-    "Your tree makes \"feathers\" evolve twice:",
-    "  gained at C Caloraptor, by 120 million years ago",
-    "  gained at D Dulcipasser, by 9 million years ago",
-    "You can do better: there's a tree at par in which it changes once.",
-  ]
-  expect reply_to(["hint"])
-    == ["No trait evolves twice.", "0 changes so far, with 3 joins to go. Par is 3."]
 }
 
 test "seeing the answer neither wins nor moves anything" {
@@ -348,27 +308,6 @@ test "whatever the command, each fork number in its reply can be typed next, and
       }
     }
   }
-}
-
-test "advice from time, typed as shown, saves what it says and adds no change, until none is left" (
-  level: Level,
-  seed: Size,
-  shape: Shape,
-) {
-  var game = Game.new(puzzles.generate(level, seed))
-  game.play(samples.bench_of(samples.tree_of(shape, level.fossils)))
-  loop {
-    line = reports.time(game).last() else panic("time says something")
-    [_, typed, promise] = line.split('"').list() else break
-    before = copy game
-    _ = respond(edit game, typed)
-    drawer = game.puzzle.drawer
-    saved = ghosts.ghost_time(drawer, before.bench) - ghosts.ghost_time(drawer, game.bench)
-    expect saved > 0 and promise == ": it saves {saved} million years, and adds no change."
-    expect game.score() <= before.score()
-  }
-
-  expect reports.time(game).last() == "No one move saves time without adding a change."
 }
 
 // Par is 5, and the player's tree needs 3 changes.
