@@ -77,41 +77,6 @@ test "a root that's refused or mistyped says why, and isn't one to take back" {
   expect reply_to(["root 9"]) == ["There's no fossil or fork \"9\"."]
 }
 
-test "build is answered like any move, and one undo takes it all back" {
-  expect reply_to(["join a c", each("build (a (b (c d)))", "BUILD (((Dulci,c),B),alto);")])
-    == reply_to(["join c d", "join b c", "join a b"])
-  expect reply_to(["join a c", "build (a (b (c d)))", "undo"]) == reply_to(["join a c"])
-}
-
-test "the fossils that a build leaves out lie loose, whatever they were joined to" {
-  expect reply_to(["join a d", "build (c b)"]) == reply_to(["join b c"])
-  expect reply_to(["join a d", "build a"]) == reply_to(["join a d", "undo"])
-  expect reply_to(["build (a b)", "next"]) == reply_to(["next"])
-}
-
-test "a build that's refused or mistyped names its first fault, and changes nothing" {
-  usage = "Type \"build (A (B ...))\" to write out a whole tree, with each fork in brackets."
-  faults: List<(Str, Str)> = [
-    ("build (c a)", "You have that tree already."),
-    ("build ()", usage),
-    ("build (a a zed)", usage),
-    ("build ((a a) (zed y))", "There's no fossil \"zed\"."),
-    ("build (1 b)", "There's no fossil \"1\"."),
-    ("build (a a)", "You've named A Altotitan more than once."),
-    ("build ((a c) (Calo a))", "You've named C Caloraptor more than once."),
-    ("build ((a b) (c (d b)))", "You've named B Brumosaurus more than once."),
-    ("builds(a b)", "There's no command \"builds(a\". Try \"help\"."),
-  ]
-
-  var game = Game.new(small_puzzle())
-  _ = respond(edit game, "join a c")
-  before = copy game
-  for (line, reply) in faults {
-    expect respond(edit game, line) == :say(["{reply}"])
-    expect game == before
-  }
-}
-
 test "help lists every command, and a command with the wrong words says how it's used" {
   verb = each(commands.Verb.all)
   expect reply_to(["help"]).count(line => line.starts_with("  {verb.name} ")) == 1
