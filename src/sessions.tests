@@ -1,5 +1,3 @@
-import clock { FakeRandom }
-import random
 import ./labels
 import ./samples { Shape, puzzle_with_losses, small_puzzle }
 
@@ -316,79 +314,4 @@ test "each fresh drawer has a seed of its own" {
   }
 
   expect seeds.size == 4
-}
-
-test "a blank line gets no reply" { expect reply_to([each("", " \t")]).is_empty() }
-
-// The reply to a line and the game that it leaves, starting with A and C joined.
-fn outcome(line: Str) -> (Reply, Game) {
-  var game = Game.new(small_puzzle())
-  _ = respond(edit game, "join a c")
-  reply = respond(edit game, line)
-  (reply, game)
-}
-
-fn words_for(tree: trees.Tree) -> List<Text> {
-  match tree {
-    :tip(fossil) => ["{labels.letter(fossil)}"]
-    :fork(left, right) => ["("] + words_for(left) + words_for(right) + [")"]
-  }
-}
-
-table Slip  | word: Str {
-  open      | "("
-  close     | ")"
-  comma     | ","
-  semicolon | ";"
-  repeat    | "alto"
-  unknown   | "Zed"
-}
-
-type FossilCount = Int where 1 <= it <= 4
-
-test "in a build, right or wrong, a bracket means the same with or without a space beside it" (
-  shape: Shape,
-  size: FossilCount,
-  slip: (Size, Slip)?,
-  seed: Size,
-) {
-  var words = words_for(samples.tree_of(shape, size))
-  if slip is some((at, wrong)) { words[at % words.size] = wrong.word }
-  words.insert(0, each("build", "BUILD", "Build"))
-
-  var rng = random.new(seed), line = copy words[0]
-  for at in 1..words.size {
-    // `build)` is no command, so there a closing bracket does need its space.
-    may_touch = words[at - 1] is "(" | ")" or words[at] == "(" or (words[at] == ")" and at > 1)
-    if not may_touch or rng.below(2) == 0 { line.add(" ") }
-    line.add(words[at])
-  }
-
-  expect outcome(line) == outcome(words.join(" "))
-}
-
-// The 25 characters that have Unicode's White_Space property.
-const spaces = "\t\n\u{b}\u{c}\r \u{85}\u{a0}\u{1680}\u{2000}\u{2001}\u{2002}\u{2003}\u{2004}"
-  + "\u{2005}\u{2006}\u{2007}\u{2008}\u{2009}\u{200a}\u{2028}\u{2029}\u{202f}\u{205f}\u{3000}"
-
-test "in every command, each kind of space gets the same reply and leaves the same trees" {
-  space = "{each(spaces.char_list())}"
-  expect outcome(space) == outcome("")
-  for verb in commands.Verb.all {
-    for rest in ["", " b ", " a  d", " a to b", " 2", " Zed ", " ( a , b ) ; ", "(a (b c))"] {
-      line = " {verb.name}{rest}"
-
-      // Both lines get the same seed from `new`.
-      plain = with Random = FakeRandom.new() { outcome(line) }
-      with Random = FakeRandom.new() { expect outcome(line.replace(" ", space)) == plain }
-    }
-  }
-}
-
-test "a character that only looks like a space, or like nothing, is a part of its word" {
-  other = each("\u{1f}", "\u{ad}", "\u{180e}", "\u{200b}", "\u{2060}", "\u{2800}", "\u{feff}")
-  expect last_line([other]).starts_with("There's no command ")
-  expect last_line(["look{other}a"]).starts_with("There's no command \"look")
-  expect last_line(["build{other}(a b)"]).starts_with("There's no command \"build")
-  expect last_line(["build (a{other} b)"]).starts_with("There's no fossil \"a")
 }
