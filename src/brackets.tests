@@ -91,20 +91,19 @@ test "a tree is the same whichever side of each fork is typed first" {
 }
 
 test "build is answered like any move, and one undo takes it all back" {
-  expect play(small_game(), [
-    "join a c",
-    each("build (a (b (c d)))", "BUILD (((Dulci,c),B),alto);"),
-  ]).reply() == play(small_game(), ["join c d", "join b c", "join a b"]).reply()
-  expect play(small_game(), ["join a c", "build (a (b (c d)))", "undo"]).reply()
-    == play(small_game(), ["join a c"]).reply()
+  game = small_game()
+  expect play(game, ["join a c", each("build (a (b (c d)))", "BUILD (((Dulci,c),B),alto);")])
+      .reply()
+    == play(game, ["join c d", "join b c", "join a b"]).reply()
+  expect play(game, ["join a c", "build (a (b (c d)))", "undo"]).reply()
+    == play(game, ["join a c"]).reply()
 }
 
 test "the fossils that a build leaves out lie loose, whatever they were joined to" {
-  expect play(small_game(), ["join a d", "build (c b)"]).reply()
-    == play(small_game(), ["join b c"]).reply()
-  expect play(small_game(), ["join a d", "build a"]).reply()
-    == play(small_game(), ["join a d", "undo"]).reply()
-  expect play(small_game(), ["build (a b)", "next"]).reply() == play(small_game(), ["next"]).reply()
+  game = small_game()
+  expect play(game, ["join a d", "build (c b)"]).reply() == play(game, ["join b c"]).reply()
+  expect play(game, ["join a d", "build a"]).reply() == play(game, ["join a d", "undo"]).reply()
+  expect play(game, ["build (a b)", "next"]).reply() == play(game, ["next"]).reply()
 }
 
 test "a build replaces several trees, and undo brings them back" {

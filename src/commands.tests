@@ -116,13 +116,12 @@ test "in every command, each kind of space gets the same reply and leaves the sa
 }
 
 test "a character that only looks like a space, or like nothing, is a part of its word" {
+  game = small_game()
   other = each("\u{1f}", "\u{ad}", "\u{180e}", "\u{200b}", "\u{2060}", "\u{2800}", "\u{feff}")
-  expect play(small_game(), [other]).last_line().starts_with("There's no command ")
-  expect play(small_game(), ["look{other}a"]).last_line().starts_with("There's no command \"look")
-  expect play(small_game(), ["build{other}(a b)"])
-    .last_line()
-    .starts_with("There's no command \"build")
-  expect play(small_game(), ["build (a{other} b)"]).last_line().starts_with("There's no fossil \"a")
+  expect play(game, [other]).last_line().starts_with("There's no command ")
+  expect play(game, ["look{other}a"]).last_line().starts_with("There's no command \"look")
+  expect play(game, ["build{other}(a b)"]).last_line().starts_with("There's no command \"build")
+  expect play(game, ["build (a{other} b)"]).last_line().starts_with("There's no fossil \"a")
 }
 
 test "a tree that's pasted with no-break spaces wins" {

@@ -48,9 +48,10 @@ test "time names the younger side of each fork, and compares one tree with par's
 }
 
 test "time takes no words, and isn't a move to take back" {
-  expect play(small_game(), ["time"]).reply() == ["Ghost time so far: 0 million years."]
-  expect play(small_game(), ["time", "undo"]).reply() == ["There's no move to take back."]
-  expect play(small_game(), ["time 2"]).reply()
+  game = small_game()
+  expect play(game, ["time"]).reply() == ["Ghost time so far: 0 million years."]
+  expect play(game, ["time", "undo"]).reply() == ["There's no move to take back."]
+  expect play(game, ["time 2"]).reply()
     == ["Type \"time\" to list the gaps that your tree leaves in the fossil record."]
 }
 

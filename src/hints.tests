@@ -116,13 +116,14 @@ test "near par, a hint's last line is true of the player's score" (
 }
 
 test "a hint names a trait that evolves twice, and says where" {
-  expect play(small_game(), ["join a c", "join b d", "join 1 2", "hint"]).reply() == [
+  game = small_game()
+  expect play(game, ["join a c", "join b d", "join 1 2", "hint"]).reply() == [
     "Your tree makes \"feathers\" evolve twice:",
     "  gained at C Caloraptor, by 120 million years ago",
     "  gained at D Dulcipasser, by 9 million years ago",
     "You can do better: there's a tree at par in which it changes once.",
   ]
-  expect play(small_game(), ["hint"]).reply()
+  expect play(game, ["hint"]).reply()
     == ["No trait evolves twice.", "0 changes so far, with 3 joins to go. Par is 3."]
 }
 
@@ -174,6 +175,17 @@ test "a trait that changes as often in the tree that set par may be no mistake" 
     "Your tree makes \"nose horn\" evolve twice:",
     "  gained at B Bellidraco, by 176 million years ago",
     "  gained at D Dendrodon, by 116 million years ago",
+    "That may be no mistake: there's a tree at par in which it changes twice.",
+  ]
+}
+
+test "a hint lists a loss as lost, after the gain that it follows" {
+  var game = Game.new(samples.puzzle_with_losses())
+  game.play(game.puzzle.answer)
+  expect play(game, ["hint"]).reply() == [
+    "Your tree makes \"crest\" change twice:",
+    "  gained at fork 3 (C D E F), by 120 million years ago",
+    "  lost at F Fulvidraco, by 10 million years ago",
     "That may be no mistake: there's a tree at par in which it changes twice.",
   ]
 }

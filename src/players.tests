@@ -5,10 +5,13 @@ import ./samples
 import ./sessions
 
 // The reply to each line that was typed, and the game that they left.
-pub data Played { replies: List<List<Text>>, game: Game }
+pub data Played { replies: List<List<Text>>, game: Game, has_quit: Bool = false }
 
 // The reply to the last line.
-pub fn Played.reply(self) -> List<Text> { @replies.last() else panic("nothing was typed") }
+pub fn Played.reply(self) -> List<Text> {
+  if @has_quit { panic("the game was left") }
+  @replies.last() else panic("nothing was typed")
+}
 
 pub fn Played.last_line(self) -> Text { @reply().last() else panic("nothing was said") }
 
@@ -16,7 +19,8 @@ pub fn Played.last_line(self) -> Text { @reply().last() else panic("nothing was 
 pub fn play(start: Game, lines: [Str]) -> Played {
   var played = Played { replies: [], game: start }
   for line in lines {
-    :say(reply) = sessions.respond(edit played.game, line) else break
+    :say(reply) = sessions.respond(edit played.game, line)
+      else return Played { ..played, has_quit: true }
     played.replies.push(reply)
   }
 

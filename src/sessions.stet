@@ -108,11 +108,11 @@ fn perform(edit game: Game, command: Command) -> Reply {
   }
 
   :say(match command {
-    :join(a, b) => play(edit game, game.bench.join(a, b))
-    :build(tree) => play(edit game, game.bench.build(tree))
-    :move(limb, target) => play(edit game, game.bench.regraft(limb, target))
-    :cut(limb) => play(edit game, game.bench.cut(limb))
-    :root(limb) => play(edit game, game.bench.root(limb))
+    :join(a, b) => make_move(edit game, game.bench.join(a, b))
+    :build(tree) => make_move(edit game, game.bench.build(tree))
+    :move(limb, target) => make_move(edit game, game.bench.regraft(limb, target))
+    :cut(limb) => make_move(edit game, game.bench.cut(limb))
+    :root(limb) => make_move(edit game, game.bench.root(limb))
     :undo => if game.undo() { reports.after_move(game) } else { ["There's no move to take back."] }
     :tree => reports.overview(game)
     :look(fossil) => reports.fossil_label(game.puzzle.drawer, fossil)
@@ -131,7 +131,7 @@ fn perform(edit game: Game, command: Command) -> Reply {
   })
 }
 
-fn play(edit game: Game, take next: Bench) -> List<Text> {
+fn make_move(edit game: Game, take next: Bench) -> List<Text> {
   game.play(next)
   reports.after_move(game)
 }
