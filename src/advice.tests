@@ -69,7 +69,7 @@ test "advice from time, typed as shown, saves what it says and adds no change, u
   shape: Shape,
 ) {
   var game = new_game(level, seed)
-  game.play(samples.bench_of(samples.tree_of(shape, level.fossils)))
+  game.move_to(samples.bench_of(samples.tree_of(shape, level.fossils)))
   loop {
     line = play(game, ["time"]).last_line()
     [_, typed, promise] = line.split('"').list() else break

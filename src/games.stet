@@ -47,7 +47,7 @@ pub fn Game.standing(self) -> Standing {
   if score > @puzzle.par { :over_par } else if score == @puzzle.par { :at_par } else { :under_par }
 }
 
-pub fn Game.play(edit self, take next: Bench) {
+pub fn Game.move_to(edit self, take next: Bench) {
   require next.fossil_count == @bench.fossil_count
 
   claim @bench == old next and @past == old @past + [old @bench]
@@ -71,7 +71,7 @@ pub fn undo_takes_back_a_move(game: Game, next: Bench) -> Bool {
   claim result
 
   var later = copy game
-  later.play(next)
+  later.move_to(next)
   later.undo() and later == game
 }
 

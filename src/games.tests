@@ -2,7 +2,7 @@ import ./puzzles { Level }
 import ./samples { small_puzzle }
 
 fn Game.join_all(edit self, pairs: [(Int, Int)]) {
-  for (a, b) in pairs { @play(@bench.join(:tip(a), :tip(b))) }
+  for (a, b) in pairs { @move_to(@bench.join(:tip(a), :tip(b))) }
 }
 
 test "separate trees don't win, however few changes they need" {
@@ -23,7 +23,7 @@ test "a tree over par doesn't win, and one under par does" {
   expect game.standing() == :over_par and not game.standing().is_win()
 
   var easy = Game.new(Puzzle.new(:first, 0, game.puzzle.drawer, game.bench))
-  easy.play(game.puzzle.answer)
+  easy.move_to(game.puzzle.answer)
   expect easy.standing() == :under_par and easy.standing().is_win()
 }
 

@@ -10,7 +10,7 @@ import ./samples { Shape, bench_of, pair, small_puzzle, tree_of }
 test "there's no hint until a trait evolves twice" {
   var game = Game.new(small_puzzle())
   expect choose(game) is none
-  game.play(game.puzzle.answer)
+  game.move_to(game.puzzle.answer)
   expect choose(game) is none
 }
 
@@ -20,7 +20,7 @@ test "a tree over par always gets a hint about a trait that can do better" (
   shape: Shape,
 ) {
   var game = Game.new(puzzles.generate(level, seed))
-  game.play(bench_of(tree_of(shape, level.fossils)))
+  game.move_to(bench_of(tree_of(shape, level.fossils)))
   if game.standing() != :over_par { return }
   expect choose(game) is some(hint) and hint.count > hint.par_count
 }
@@ -37,11 +37,11 @@ test "a trait that's gained twice is named before one that's lost twice, which i
   mine = bench_of(:fork(:fork(pair(0, 1), :tip(2)), :fork(pair(3, 4), :tip(5))))
 
   var both = Game.new(Puzzle.new(:first, 0, Drawer { fossils, columns: [lost, gained] }, answer))
-  both.play(mine)
+  both.move_to(mine)
   expect reports.hint(both)[0] == "Your tree makes \"beak\" evolve twice:"
 
   var one = Game.new(Puzzle.new(:first, 0, Drawer { fossils, columns: [lost] }, answer))
-  one.play(mine)
+  one.move_to(mine)
   expect reports.hint(one)[0] == "Your tree makes \"feathers\" change twice:"
 }
 
@@ -59,7 +59,7 @@ fn hint_on_a_ladder(columns: [Column]) -> List<Text> {
   for fossil in reverse 0..10 { tree = :fork(:tip(fossil), tree) }
   fossils = puzzles.generate(:fifth, 0).drawer.fossils
   var game = Game.new(Puzzle.new(:fifth, 0, Drawer { fossils, columns }, bench_of(tree)))
-  game.play(game.puzzle.answer)
+  game.move_to(game.puzzle.answer)
   reports.hint(game)
 }
 
@@ -95,9 +95,9 @@ test "near par, a hint's last line is true of the player's score" (
 ) {
   puzzle = puzzles.generate(level, seed)
   var game = Game.new(puzzle)
-  game.play(puzzle.answer)
+  game.move_to(puzzle.answer)
   for step in steps {
-    game.play(after_step(game.bench, step) catch _ { continue })
+    game.move_to(after_step(game.bench, step) catch _ { continue })
     hint = choose(game) else continue
     at_par = hint.column.changes(puzzle.answer.pieces).size
     often = if at_par <= 2 { ["once", "twice"][at_par - 1] } else { "{at_par} times" }
@@ -181,7 +181,7 @@ test "a trait that changes as often in the tree that set par may be no mistake" 
 
 test "a hint lists a loss as lost, after the gain that it follows" {
   var game = Game.new(samples.puzzle_with_losses())
-  game.play(game.puzzle.answer)
+  game.move_to(game.puzzle.answer)
   expect play(game, ["hint"]).reply() == [
     "Your tree makes \"crest\" change twice:",
     "  gained at fork 3 (C D E F), by 120 million years ago",

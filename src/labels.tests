@@ -65,7 +65,7 @@ test "whatever the command, each fork number in its reply can be typed next, and
   shape: Shape,
 ) {
   var start = new_game(level, 0)
-  start.play(samples.bench_of(samples.tree_of(shape, level.fossils)))
+  start.move_to(samples.bench_of(samples.tree_of(shape, level.fossils)))
   expect forks_shown(play(start, ["tree"]).reply()).size == level.fossils - 1
 
   for verb in commands.Verb.all {

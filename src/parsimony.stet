@@ -198,16 +198,16 @@ pub proof fn missing_is_not_absent(tree: Tree, marks: [Mark]) {
 }
 
 // Nor does a missing trait ever cost more than it would have if it had been preserved, either way.
-pub proof fn a_gap_never_adds_a_change(tree: Tree, preserved: [Mark], damaged: [Mark]) {
+pub proof fn a_missing_trait_never_adds_a_change(tree: Tree, preserved: [Mark], damaged: [Mark]) {
   require damaged.size == preserved.size
   require every fossil, mark in damaged { mark == :missing or mark == preserved[fossil] }
 
   claim minimum(tree, damaged) <= minimum(tree, preserved)
 
-  gaps_cost_nothing_below(tree, preserved, damaged)
+  missing_traits_cost_nothing_below(tree, preserved, damaged)
 }
 
-proof fn gaps_cost_nothing_below(tree: Tree, preserved: [Mark], damaged: [Mark]) {
+proof fn missing_traits_cost_nothing_below(tree: Tree, preserved: [Mark], damaged: [Mark]) {
   require damaged.size == preserved.size
   require every fossil, mark in damaged { mark == :missing or mark == preserved[fossil] }
 
@@ -216,8 +216,8 @@ proof fn gaps_cost_nothing_below(tree: Tree, preserved: [Mark], damaged: [Mark])
   }
 
   if tree is :fork(left, right) {
-    gaps_cost_nothing_below(left, preserved, damaged)
-    gaps_cost_nothing_below(right, preserved, damaged)
+    missing_traits_cost_nothing_below(left, preserved, damaged)
+    missing_traits_cost_nothing_below(right, preserved, damaged)
   }
 }
 

@@ -6,8 +6,8 @@ import ./names
 import ./parsimony { Mark }
 import ./trees { Tree }
 
-// A quirk is a change beyond a trait's first, and a gap is a trait that a fossil has lost.
-pub table Level | title: Str              | fossils: Size | traits: Size | quirks: Size | gaps: Size {
+// A quirk is a change beyond a trait's first. `missing` counts the marks that weren't preserved.
+pub table Level | title: Str              | fossils: Size | traits: Size | quirks: Size | missing: Size {
   first         | "The Teaching Set"      | 5             | 4            | 0            | 2
   second        | "The Quarry Crate"      | 7             | 6            | 1            | 5
   third         | "The Lagoon Slabs"      | 8             | 8            | 3            | 9
@@ -114,10 +114,10 @@ fn add_quirks(edit rng: random.Rng, level: Level, tree: Tree, edit columns: List
   }
 }
 
-// The giant and the sparrow are spared here too.
-fn add_gaps(edit rng: random.Rng, level: Level, edit columns: List<Column>) {
+// Has some traits go unpreserved. The giant and the sparrow are spared here too.
+fn damage_fossils(edit rng: random.Rng, level: Level, edit columns: List<Column>) {
   cells = List.filled_by((level.fossils - 2) * columns.size, cell => cell)
-  for cell in rng.sample(cells, level.gaps) {
+  for cell in rng.sample(cells, level.missing) {
     columns[cell % columns.size].marks[1 + cell / columns.size] = :missing
   }
 }
@@ -163,7 +163,7 @@ pub fn generate(level: Level, seed: Size) -> Puzzle {
     origins = choose_origins(edit rng, level, tree) else continue
     var columns = evolve_traits(edit rng, level, origins)
     add_quirks(edit rng, level, tree, edit columns)
-    add_gaps(edit rng, level, edit columns)
+    damage_fossils(edit rng, level, edit columns)
     fossils = label_fossils(edit rng, level.fossils, columns)
     puzzle = Puzzle.new(level, seed, Drawer { fossils, columns }, answer)
     if puzzle.is_worth_playing() { return puzzle }

@@ -4,7 +4,7 @@ test "a drawer runs from a giant to a sparrow, and has its level's size" (
 ) {
   drawer = generate(level, seed).drawer
   expect drawer.fossils.size == level.fossils and drawer.columns.size == level.traits
-  expect drawer.columns.sum(column => column.marks.count(mark => mark == :missing)) == level.gaps
+  expect drawer.columns.sum(column => column.marks.count(mark => mark == :missing)) == level.missing
   expect drawer.columns[..3].map(column => column.kind) == [:feathers, :small_body, :beak]
   expect drawer.columns[..3].all(column => column.marks.last() == some(Mark.present))
   expect drawer.columns.all(column => column.marks[0] == :absent)

@@ -63,7 +63,7 @@ test "each change is listed with its place and its date" {
 
 test "a loss is listed as lost, after the gain that it follows" {
   var game = Game.new(puzzle_with_losses())
-  game.play(game.puzzle.answer)
+  game.move_to(game.puzzle.answer)
   expect play(game, ["changes"]).reply() == [
     "feathers: 1 change",
     "  lost at fork 5 (E F), by 50 million years ago",

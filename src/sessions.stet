@@ -132,7 +132,7 @@ fn perform(edit game: Game, command: Command) -> Reply {
 }
 
 fn make_move(edit game: Game, take next: Bench) -> List<Text> {
-  game.play(next)
+  game.move_to(next)
   reports.after_move(game)
 }
 

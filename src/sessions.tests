@@ -100,7 +100,7 @@ test "whatever is typed, each fossil is drawn once" (
 fn game_under_par(level: Level) -> Game {
   loose_par = samples.bench_of(:fork(samples.pair(0, 2), samples.pair(1, 3)))
   var game = Game.new(puzzles.Puzzle.new(level, 7, samples.small_drawer(), loose_par))
-  game.play(small_puzzle().answer)
+  game.move_to(small_puzzle().answer)
   game
 }
 
