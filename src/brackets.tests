@@ -106,6 +106,20 @@ test "the fossils that a build leaves out lie loose, whatever they were joined t
   expect play(game, ["build (a b)", "next"]).reply() == play(game, ["next"]).reply()
 }
 
+test "a build of one fossil takes every tree apart, unless there's none" {
+  start = new_game(:first, 0)
+  played = play(start, ["build A", "build (A (B ((C E) D)))", "build (C E)", "build D;", "build E"])
+  expect played.game.bench == start.bench
+  expect played.last_lines() == [
+    "You have that tree already.",
+    "Type \"next\" for The Quarry Crate, or keep regrafting.",
+    "0 changes so far, with 3 joins to go. Par is 4.",
+    "0 changes so far, with 4 joins to go. Par is 4.",
+    "You have that tree already.",
+  ]
+  expect play(played.game, ["undo", "undo"]).replies == [played.replies[2], played.replies[1]]
+}
+
 test "a build replaces several trees, and undo brings them back" {
   two_trees = play(new_game(:second, 9), ["join A G", "join B C"])
   ladder = play(joined_game(:second, 9, "F G, E F, D E, C D, B C"), ["join A B", "hint"])

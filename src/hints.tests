@@ -2,7 +2,7 @@
 import ./benches { Bench }
 import ./drawers { Drawer, Trait }
 import ./parsimony { Mark }
-import ./players { joined_game, play, small_game }
+import ./players { joined_game, new_game, play, small_game }
 import ./puzzles { Level, Puzzle }
 import ./reports
 import ./samples { Shape, bench_of, pair, small_puzzle, tree_of }
@@ -186,6 +186,15 @@ test "a hint lists a loss as lost, after the gain that it follows" {
     "Your tree makes \"crest\" change twice:",
     "  gained at fork 3 (C D E F), by 120 million years ago",
     "  lost at F Fulvidraco, by 10 million years ago",
+    "That may be no mistake: there's a tree at par in which it changes twice.",
+  ]
+}
+
+test "a hint may name a trait that's gained and lost in a real drawer's tree at par" {
+  expect play(new_game(:second, 3), ["build (A ((B (((D G) F) E)) C))", "hint"]).reply() == [
+    "Your tree makes \"feathers\" change twice:",
+    "  gained at fork 2 (B D G F E), by 180 million years ago",
+    "  lost at D Dendromimus, by 120 million years ago",
     "That may be no mistake: there's a tree at par in which it changes twice.",
   ]
 }

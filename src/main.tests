@@ -38,6 +38,8 @@ test "a bad option is refused" with scenarios {
       result = run_command(arguments)
       expect result.exit_code == 2 and result.stdout == ""
     }
+
+    expect run_command("--level 6").stderr.contains("level")
   })
 }
 

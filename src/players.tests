@@ -15,6 +15,11 @@ pub fn Played.reply(self) -> List<Text> {
 
 pub fn Played.last_line(self) -> Text { @reply().last() else panic("nothing was said") }
 
+// The last line of each reply.
+pub fn Played.last_lines(self) -> List<Text> {
+  @replies.map(reply => reply.last() else panic("nothing was said"))
+}
+
 // Types the lines into a copy of the game. It stops at `quit`, which gets no reply.
 pub fn play(start: Game, lines: [Str]) -> Played {
   var played = Played { replies: [], game: start }

@@ -1,3 +1,5 @@
+import ./charts
+
 test "a drawer runs from a giant to a sparrow, and has its level's size" (
   level: Level,
   seed: Size,
@@ -48,6 +50,74 @@ test "a seed repeats its puzzle, and another seed doesn't" {
   level = each(Level.all)
   expect generate(level, 7) == generate(level, 7)
   expect generate(level, 7).drawer != generate(level, 8).drawer
+}
+
+// The heading and each fossil's row, as they're drawn before any move.
+fn rows_of(level: Level, seed: Size) -> List<Text> {
+  var lines = charts.draw(generate(level, seed).drawer, Bench.new(level.fossils))
+  lines.truncate(1 + level.fossils)
+  lines
+}
+
+// Players pass seeds on to their friends, so a change to the code mustn't change the drawers.
+test "each level and seed gives the drawer that it always has" {
+  expect rows_of(:first, 0) == [
+    "              age fe sm be ho",
+    "A Altotitan   239  ·  ·  ·  ·",
+    "B Bathysaurus 163  ·  ?  ·  ·",
+    "C Calovolans  138  ●  ●  ●  ?",
+    "D Duriraptor   75  ●  ·  ·  ●",
+    "E Elatopipio   18  ●  ●  ●  ●",
+  ]
+  expect rows_of(:second, 3) == [
+    "               age fe sm be ho bi vo",
+    "A Arctotitan   214  ·  ·  ·  ·  ·  ·",
+    "B Bathyraptor  180  ●  ?  ·  ·  ·  ·",
+    "C Cuprititan   170  ?  ·  ·  ·  ·  ·",
+    "D Dendromimus  120  ·  ●  ●  ●  ●  ?",
+    "E Echinopteryx  91  ●  ·  ·  ?  ·  ●",
+    "F Fulvipluma    65  ●  ●  ·  ●  ?  ●",
+    "G Gymnopasser   33  ●  ●  ●  ●  ●  ●",
+  ]
+  expect rows_of(:third, 31) == [
+    "              age fe sm be ho lo ke fu vo",
+    "A Aquititan   218  ·  ·  ·  ·  ·  ·  ·  ·",
+    "B Bathypluma  187  ●  ?  ·  ●  ●  ●  ●  ?",
+    "C Cryptodon   164  ·  ?  ·  ●  ·  ·  ·  ●",
+    "D Dendrotitan 135  ·  ·  ?  ·  ·  ·  ·  ·",
+    "E Echinodon   116  ·  ·  ●  ?  ●  ●  ●  ●",
+    "F Fumipteryx   71  ●  ●  ·  ●  ?  ●  ●  ?",
+    "G Glaucodon    57  ?  ·  ?  ●  ·  ●  ●  ·",
+    "H Halopasser   27  ●  ●  ●  ●  ●  ●  ●  ●",
+  ]
+  expect rows_of(:fourth, 31) == [
+    "               age fe sm be ke cr sa si no tu we",
+    "A Aurititan    226  ·  ·  ·  ·  ·  ·  ·  ·  ·  ·",
+    "B Bathydraco   201  ?  ·  ?  ●  ·  ●  ·  ·  ·  ?",
+    "C Cupripasser  182  ●  ●  ●  ●  ●  ●  ·  ·  ?  ●",
+    "D Dendropteryx 168  ●  ·  ?  ·  ·  ?  ·  ·  ?  ?",
+    "E Elatocursor  121  ?  ●  ·  ●  ·  ·  ?  ·  ·  ·",
+    "F Fumipasser   102  ●  ●  ●  ●  ●  ·  ●  ?  ●  ·",
+    "G Gymnopasser   91  ●  ●  ●  ●  ●  ·  ●  ●  ●  ●",
+    "H Haloraptor    63  ●  ●  ?  ●  ●  ●  ?  ●  ●  ●",
+    "I Insulisaurus  48  ·  ·  ·  ·  ·  ?  ●  ?  ·  ·",
+    "J Jovipasser    10  ●  ●  ●  ●  ·  ·  ·  ·  ·  ·",
+  ]
+  expect rows_of(:fifth, 3) == [
+    "                age fe sm be wi bi pe ke cr ar si tu we",
+    "A Arctotitan    237  ·  ·  ·  ·  ·  ·  ·  ·  ·  ·  ·  ·",
+    "B Bellipteryx   204  ●  ·  ?  ·  ●  ·  ●  ●  ·  ●  ·  ●",
+    "C Calopteryx    196  ●  ●  ?  ·  ·  ?  ·  ●  ?  ·  ·  ●",
+    "D Dromopteryx   169  ●  ●  ·  ·  ?  ?  ?  ?  ·  ●  ?  ●",
+    "E Elatoraptor   153  ●  ?  ·  ·  ●  ?  ●  ·  ?  ?  ·  ●",
+    "F Fulvivolans   133  ●  ●  ●  ·  ●  ?  ?  ·  ·  ·  ·  ·",
+    "G Gravisaurus   102  ·  ·  ?  ·  ·  ·  ·  ·  ·  ?  ●  ?",
+    "H Hesperosaurus  89  ?  ?  ●  ?  ●  ·  ●  ·  ●  ·  ?  ?",
+    "I Ignivolans     63  ●  ●  ●  ?  ●  ·  ●  ·  ●  ·  ●  ·",
+    "J Jovipus        57  ·  ●  ●  ●  ●  ●  ●  ·  ·  ·  ●  ·",
+    "K Kalliraptor    26  ●  ·  ·  ·  ·  ·  ·  ?  ·  ?  ·  ·",
+    "L Lithopipio      7  ●  ●  ●  ●  ●  ●  ●  ·  ·  ·  ·  ·",
+  ]
 }
 
 test "levels are numbered from one" {

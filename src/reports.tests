@@ -1,5 +1,5 @@
 // What `help`, `look`, `changes` and `answer` say, and the other lines that reports.stet decides.
-import ./players { play, small_game }
+import ./players { new_game, play, small_game }
 import ./samples { puzzle_with_losses }
 
 test "help lists every command, in order" {
@@ -73,6 +73,25 @@ test "a loss is listed as lost, after the gain that it follows" {
     "  gained at fork 3 (C D E F), by 120 million years ago",
     "  lost at F Fulvidraco, by 10 million years ago",
     "Score: 4 changes. That's par. You win!",
+  ]
+}
+
+test "a real drawer's changes are listed trait by trait" {
+  expect play(new_game(:second, 3), ["build (A ((B (((D G) F) E)) C))", "changes"]).reply() == [
+    "feathers: 2 changes",
+    "  gained at fork 2 (B D G F E), by 180 million years ago",
+    "  lost at D Dendromimus, by 120 million years ago",
+    "small body: 1 change",
+    "  gained at fork 4 (D G F), by 120 million years ago",
+    "beak: 1 change",
+    "  gained at fork 3 (D G), by 120 million years ago",
+    "hollow bones: 1 change",
+    "  gained at fork 4 (D G F), by 120 million years ago",
+    "big eyes: 1 change",
+    "  gained at fork 3 (D G), by 120 million years ago",
+    "voice box: 1 change",
+    "  gained at fork 5 (D G F E), by 120 million years ago",
+    "Score: 7 changes. That's par. You win!",
   ]
 }
 
