@@ -4,18 +4,12 @@
 It reads the drawer off the screen, builds trees and regrafts them, and checks each printed score
 and verdict against Fitch's method, which the game itself doesn't use.
 """
-import os
 import random
 import re
-import subprocess
+
+from built_game import play
 
 STATES = {"●": {True}, "·": {False}, "?": {True, False}}
-
-
-def play(level, seed, lines):
-    command = [os.environ["PROGRAM"], "--level", str(level), "--seed", str(seed)]
-    typed = "".join(line + "\n" for line in lines)
-    return subprocess.run(command, input=typed, capture_output=True, encoding="utf-8", check=True).stdout
 
 
 def fitch(tree, drawer, column):

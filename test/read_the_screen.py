@@ -8,10 +8,10 @@ The model also works out the whole reply to `time`, by trying every move.
 import collections
 import functools
 import itertools
-import os
 import random
 import re
-import subprocess
+
+from built_game import play
 
 seen = collections.Counter()
 
@@ -230,12 +230,6 @@ def check_replies(bench, drawer, titles, drawing, listing):
 
     [standing] = listing
     assert re.match(f"{total} changes? so far" if len(bench) > 1 else f"Score: {total} change", standing)
-
-
-def play(level, seed, lines):
-    command = [os.environ["PROGRAM"], "--level", str(level), "--seed", str(seed)]
-    typed = "".join(line + "\n" for line in lines)
-    return subprocess.run(command, input=typed, capture_output=True, encoding="utf-8", check=True).stdout
 
 
 Fossil = collections.namedtuple("Fossil", "name age marks")
