@@ -4,15 +4,12 @@ import ./benches { Bench }
 import ./brackets { Token }
 import ./drawers { Drawer }
 import ./labels
+import ./moves { Move }
 import ./puzzles { Level }
 import ./trees { Tree }
 
 pub type Command =
-  | join(Tree, Tree)
-  | build(Tree)
-  | move(limb: Tree, target: Tree)
-  | cut(Tree)
-  | root(Tree)
+  | move(Move)
   | undo
   | tree
   | look(fossil: Int)
@@ -53,21 +50,19 @@ pub type Mistake =
 
 // A blank line is no command.
 pub fn parse(line: Str, drawer: Drawer, bench: Bench) -> Command? {
-  claim if succeeds and result is some(:build(tree)) {
-    trees.fits_drawer(tree, drawer.fossils.size)
-  }
+  claim if succeeds and result is some(:move(move)) { moves.fits_drawer(move, drawer.fossils.size) }
 
   words = words_of(line)
   first = try words.first()
   verb = Verb.from_name(first.lower_ascii()) else fail Mistake.unknown_verb(first)
   match (verb, words[1..]) {
-    (:join, [a, b]) => :join(limb(a, drawer, bench), limb(b, drawer, bench))
-    (:build, _) => :build(written_tree(words[1..].join(" "), drawer, bench))
-    (:move, [a, b]) => :move(limb(a, drawer, bench), limb(b, drawer, bench))
+    (:join, [a, b]) => :move(:join(limb(a, drawer, bench), limb(b, drawer, bench)))
+    (:build, _) => :move(:build(written_tree(words[1..].join(" "), drawer, bench)))
+    (:move, [a, b]) => :move(:regraft(limb(a, drawer, bench), limb(b, drawer, bench)))
     (:move, [a, word, b]) if word.equals_no_case_ascii("to") =>
-      :move(limb(a, drawer, bench), limb(b, drawer, bench))
-    (:cut, [a]) => :cut(limb(a, drawer, bench))
-    (:root, [a]) => :root(limb(a, drawer, bench))
+      :move(:regraft(limb(a, drawer, bench), limb(b, drawer, bench)))
+    (:cut, [a]) => :move(:cut(limb(a, drawer, bench)))
+    (:root, [a]) => :move(:root(limb(a, drawer, bench)))
     (:undo, []) => :undo
     (:tree, []) => :tree
     (:look, [a]) => :look(fossil(a, drawer))

@@ -10,8 +10,8 @@ fn read(line: Str) -> Command? {
 }
 
 test "commands are read in either case, with any spacing" {
-  expect read("  JOIN a\tDulci ") == some(Command.join(:tip(0), :tip(3)))
-  expect read(each("move 3 a", "move 3 to a")) == some(Command.move(pair(2, 3), :tip(0)))
+  expect read("  JOIN a\tDulci ") == some(Command.move(:join(:tip(0), :tip(3))))
+  expect read(each("move 3 a", "move 3 to a")) == some(Command.move(:regraft(pair(2, 3), :tip(0))))
   expect read(each("", "  ")) is none
 }
 
@@ -23,7 +23,7 @@ test "each kind of mistake is told apart" {
 }
 
 test "a move is read with its \"to\" in capitals" {
-  expect read("MOVE 3 TO A") == some(Command.move(pair(2, 3), :tip(0)))
+  expect read("MOVE 3 TO A") == some(Command.move(:regraft(pair(2, 3), :tip(0))))
 }
 
 test "every command that's read in small letters is read the same way in capitals" {

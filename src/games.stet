@@ -50,7 +50,7 @@ pub fn Game.standing(self) -> Standing {
 pub fn Game.move_to(edit self, take next: Bench) {
   require next.fossil_count == @bench.fossil_count
 
-  claim @bench == old next and @past == old @past + [old @bench]
+  claim is_after_move(self, old self, old next)
 
   @past.push(replace(edit @bench, next))
 }
@@ -58,10 +58,21 @@ pub fn Game.move_to(edit self, take next: Bench) {
 // Returns false if there's no move to take back.
 pub fn Game.undo(edit self) -> Bool {
   claim result == not (old @past).is_empty()
-  claim if result { @past + [@bench] == old @past } else { self == old self }
+  claim is_after_undo(self, old self)
 
   @bench = @past.pop() else return false
   true
+}
+
+// The bench is now `next`, and the one that the move was made on is kept for `undo`.
+pub spec fn is_after_move(game: Game, before: Game, next: Bench) -> Bool {
+  game.puzzle == before.puzzle and game.bench == next and game.past == before.past + [before.bench]
+}
+
+// The latest bench that was kept is back. If there was none, nothing has changed.
+pub spec fn is_after_undo(game: Game, before: Game) -> Bool {
+  if before.past.is_empty() { return game == before }
+  game.puzzle == before.puzzle and game.past + [game.bench] == before.past
 }
 
 // The game is just as it was before the move, past and all, so this holds for a run of undos too.

@@ -74,7 +74,7 @@ test "whatever the command, each fork number in its reply can be typed next, and
       if played.has_quit { continue }
       game = played.game
       for (number, letters) in forks_shown(played.reply()) {
-        :cut(limb) =
+        :move(:cut(limb)) =
           commands.parse("cut {number}", game.puzzle.drawer, game.bench) else panic("it's a cut")
         meant = limb.fossils().map(fossil => "{letter(fossil)}").join(" ")
         expect "{verb.name}: fork {number} is {meant}" == "{verb.name}: fork {number} is {letters}"

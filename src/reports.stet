@@ -217,6 +217,8 @@ pub fn answer(game: Game) -> List<Text> {
     + ["This tree set par at {game.puzzle.par}. Yours is as you left it: type \"tree\" to see it."]
 }
 
+pub fn nothing_to_undo() -> Text { "There's no move to take back." }
+
 pub table refusal(reason: Refusal) -> Str {
   :already_built  => "You have that tree already."
   :already_joined => "Those are in the same tree already. Use \"move\" to rearrange it."

@@ -1,24 +1,12 @@
 // Carries out the player's commands.
-import ./benches { Bench, Refusal }
+import ./benches { Refusal }
 import ./commands { Command, Mistake }
-import ./games { Game }
+import ./games { Game, is_after_move, is_after_undo }
+import ./moves
 import ./puzzles { Level }
 import ./reports
-import ./trees
 
 pub type Reply = say(List<Text>) | leave
-
-spec fn is_refused(command: Command, bench: Bench) -> Bool {
-  match command {
-    :join(a, b) => not (bench.join(a, b) returns _)
-    :build(tree) =>
-      not (trees.fits_drawer(tree, bench.fossil_count) and bench.build(tree) returns _)
-    :move(limb, target) => not (bench.regraft(limb, target) returns _)
-    :cut(limb) => not (bench.cut(limb) returns _)
-    :root(limb) => not (bench.root(limb) returns _)
-    else => false
-  }
-}
 
 pub fn respond(edit game: Game, line: Str) -> Reply {
   // A blank line or a mistake neither changes the game nor ends it.
@@ -27,8 +15,10 @@ pub fn respond(edit game: Game, line: Str) -> Reply {
   }
 
   // Nor does a move that's refused.
-  claim if commands.parse(line, (old game).puzzle.drawer, (old game).bench) returns some(command) {
-    if is_refused(command, (old game).bench) { game == old game and result is :say(_) }
+  claim if commands.parse(line, (old game).puzzle.drawer, (old game).bench) returns some(
+    :move(move)
+  ) {
+    if moves.outcome(move, (old game).bench) is none { game == old game and result is :say(_) }
   }
 
   {
@@ -43,77 +33,18 @@ pub fn respond(edit game: Game, line: Str) -> Reply {
 }
 
 fn perform(edit game: Game, command: Command) -> Reply {
-  proved require if command is :build(tree) { trees.fits_drawer(tree, game.bench.fossil_count) }
+  proved require if command is :move(move) { moves.fits_drawer(move, game.bench.fossil_count) }
 
-  // A refused move changes nothing, so it isn't one to undo. Nor is a command that only looks.
-  claim if fails { game == old game }
-  claim if command is :tree | :look(_) | :changes | :time | :hint | :answer | :help | :quit {
-    game == old game
-  }
-
-  // Each move is made, or refused, as the bench decides.
-  spec bench = old game.bench
-  claim match command {
-    :join(a, b) => if bench.join(a, b) returns next {
-      succeeds and game.bench == next
-    } else {
-      fails
-    }
-    :build(tree) => if bench.build(tree) returns next {
-      succeeds and game.bench == next
-    } else {
-      fails
-    }
-    :move(limb, target) => if bench.regraft(limb, target) returns next {
-      succeeds and game.bench == next
-    } else {
-      fails
-    }
-    :cut(limb) => if bench.cut(limb) returns next { succeeds and game.bench == next } else { fails }
-    :root(limb) => if bench.root(limb) returns next {
-      succeeds and game.bench == next
-    } else {
-      fails
-    }
-    else => succeeds
-  }
-
-  // Each move leaves the bench that it was made on for `undo`, which brings back the latest.
-  claim if succeeds and command is :join(_, _) | :build(_) | :move(_, _) | :cut(_) | :root(_) {
-    game.puzzle == old game.puzzle and game.past == old game.past + [old game.bench]
-  }
-
-  claim if command is :undo {
-    game.puzzle == old game.puzzle
-      and if (old game.past).is_empty() {
-        game == old game
-      } else {
-        game.past + [game.bench] == old game.past
-      }
-  }
-
-  // Any win opens the next drawer, if there is one, with the same seed. Nothing else does.
-  claim if command is :next {
-    if (old game).standing().is_win() and (old game).puzzle.level.next() is some(level) {
-      game.puzzle.level == level
-        and game.puzzle.seed == old game.puzzle.seed
-        and game.past.is_empty()
-    } else {
-      game == old game
-    }
-  }
-
-  claim if command is :new(level) {
-    game.puzzle.level == (level else old game.puzzle.level) and game.past.is_empty()
-  }
+  // Only a move can be refused, and it's refused just when the bench refuses it.
+  claim fails == (command is :move(move) and moves.outcome(move, old game.bench) is none)
+  claim is_after_command(game, old game, command)
 
   :say(match command {
-    :join(a, b) => make_move(edit game, game.bench.join(a, b))
-    :build(tree) => make_move(edit game, game.bench.build(tree))
-    :move(limb, target) => make_move(edit game, game.bench.regraft(limb, target))
-    :cut(limb) => make_move(edit game, game.bench.cut(limb))
-    :root(limb) => make_move(edit game, game.bench.root(limb))
-    :undo => if game.undo() { reports.after_move(game) } else { ["There's no move to take back."] }
+    :move(move) => {
+      game.move_to(moves.make(move, game.bench))
+      reports.after_move(game)
+    }
+    :undo => if game.undo() { reports.after_move(game) } else { [reports.nothing_to_undo()] }
     :tree => reports.overview(game)
     :look(fossil) => reports.fossil_label(game.puzzle.drawer, fossil)
     :changes => reports.all_changes(game)
@@ -131,11 +62,6 @@ fn perform(edit game: Game, command: Command) -> Reply {
   })
 }
 
-fn make_move(edit game: Game, take next: Bench) -> List<Text> {
-  game.move_to(next)
-  reports.after_move(game)
-}
-
 fn open_drawer(edit game: Game, level: Level, seed: Size) -> List<Text> {
   game = Game.new(puzzles.generate(level, seed))
   reports.overview(game)
@@ -143,3 +69,24 @@ fn open_drawer(edit game: Game, level: Level, seed: Size) -> List<Text> {
 
 // It's short, so that a player can pass it on to a friend.
 pub fn fresh_seed() -> Size { Random.below(100_000) }
+
+// What each command does to the game. There's no `else` arm, so a new command has to be added here.
+spec fn is_after_command(game: Game, before: Game, command: Command) -> Bool {
+  match command {
+    // A refused move changes nothing, so it isn't one to undo. Nor is a command that only looks.
+    :move(move) => match moves.outcome(move, before.bench) {
+      some(next) => is_after_move(game, before, next)
+      none => game == before
+    }
+    :tree | :look(_) | :changes | :time | :hint | :answer | :help | :quit => game == before
+    :undo => is_after_undo(game, before)
+
+    // Any win opens the next drawer, if there is one, with the same seed. Nothing else does.
+    :next => if before.standing().is_win() and before.puzzle.level.next() is some(level) {
+      game.puzzle.level == level and game.puzzle.seed == before.puzzle.seed and game.past.is_empty()
+    } else {
+      game == before
+    }
+    :new(level) => game.puzzle.level == (level else before.puzzle.level) and game.past.is_empty()
+  }
+}
