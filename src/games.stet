@@ -75,15 +75,12 @@ pub spec fn is_after_undo(game: Game, before: Game) -> Bool {
   game.puzzle == before.puzzle and game.past + [game.bench] == before.past
 }
 
-// The game is just as it was before the move, past and all, so this holds for a run of undos too.
-pub fn undo_takes_back_a_move(game: Game, next: Bench) -> Bool {
-  require next.fossil_count == game.bench.fossil_count
+// After a move there's one to take back, and `undo` leaves the game just as it was before it. That
+// includes its past, so this holds for a run of undos too.
+pub proof fn undo_takes_back_a_move(before: Game, next: Bench, moved: Game, undone: Game) {
+  require is_after_move(moved, before, next) and is_after_undo(undone, moved)
 
-  claim result
-
-  var later = copy game
-  later.move_to(next)
-  later.undo() and later == game
+  claim not moved.past.is_empty() and undone == before
 }
 
 // Rooting never alters how often any trait changes, so it can't win or lose a drawer.
