@@ -1,5 +1,6 @@
+import ./moves
 import ./parsimony { Mark }
-import ./samples { Shape, pair }
+import ./samples { Shape, Step, pair }
 
 // ((0 1) (2 3))
 fn two_pairs() -> Bench {
@@ -91,8 +92,6 @@ test "rooting at any limb cuts no branch, and changes no trait's count" (
   }
 }
 
-type Step = join(u8, u8) | regraft(u8, u8) | cut(u8)
-
 // The groups of relatives on the bench, as they'd be if these fossils had never been found.
 fn groups_without(bench: Bench, ignored: [Int]) -> Set<List<Int>> {
   groups = bench.limbs().map(limb => limb.fossils().filter(f => not ignored.has(f)).sorted())
@@ -102,33 +101,27 @@ fn groups_without(bench: Bench, ignored: [Int]) -> Set<List<Int>> {
 test "any moves keep each fossil once, and disturb only the limb that moves" (steps: List<Step>) {
   var bench = Bench.new(6)
   for step in steps {
-    limbs = bench.limbs()
-    match step {
-      :join(a, b) => {
-        next = bench.join(limbs[a % limbs.size], limbs[b % limbs.size]) catch _ { continue }
+    move = step.move_on(bench)
+    next = moves.make(move, bench) catch _ { continue }
+    match move {
+      :join(_, _) => {
         expect next.pieces.size == bench.pieces.size - 1
-        expect limbs.all(limb => next.limbs().has(limb))
-        bench = next
+        expect bench.limbs().all(limb => next.limbs().has(limb))
       }
-      :regraft(a, b) => {
-        limb = limbs[a % limbs.size]
-        target = limbs[b % limbs.size]
-        next = bench.regraft(limb, target) catch _ { continue }
+      :regraft(limb, target) => {
         expect next.limbs().has(limb)
         expect groups_without(next, limb.fossils()) == groups_without(bench, limb.fossils())
         expect groups_without(next, [])
           .has(Set.of(limb.fossils() + target.fossils()).keys().sorted())
-        bench = next
       }
-      :cut(a) => {
-        limb = limbs[a % limbs.size]
-        next = bench.cut(limb) catch _ { continue }
+      :cut(limb) => {
         expect next.pieces.has(limb)
         expect groups_without(next, limb.fossils()) == groups_without(bench, limb.fossils())
-        bench = next
       }
+      :build(_) | :root(_) => panic("no step builds or roots")
     }
 
+    bench = next
     expect bench.pieces.flat_map(piece => piece.fossils()).sorted() == [0, 1, 2, 3, 4, 5]
   }
 }

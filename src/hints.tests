@@ -1,11 +1,11 @@
 // Which trait `hint` names, and what it says of it.
-import ./benches { Bench }
 import ./drawers { Drawer, Trait }
+import ./moves
 import ./parsimony { Mark }
 import ./players { joined_game, new_game, play, small_game }
 import ./puzzles { Level, Puzzle }
 import ./reports
-import ./samples { Shape, bench_of, pair, small_puzzle, tree_of }
+import ./samples { Shape, Step, bench_of, pair, small_puzzle, tree_of }
 
 test "there's no hint until a trait evolves twice" {
   var game = Game.new(small_puzzle())
@@ -75,17 +75,7 @@ test "a trait that's gained twice is still said to change if it's also lost" {
     == "Your tree makes \"crest\" change 3 times:"
 }
 
-// Each picks its limbs by their places on the bench.
-type Step = cut(u8) | move(u8, u8)
-type Steps = List<Step> where it.size <= 8
-
-fn after_step(bench: Bench, step: Step) -> Bench {
-  limbs = bench.limbs()
-  match step {
-    :cut(at) => bench.cut(limbs[at % limbs.size])
-    :move(at, to) => bench.regraft(limbs[at % limbs.size], limbs[to % limbs.size])
-  }
-}
+type Steps = List<Step> where it.size <= 12
 
 // A random tree is nearly always far over par, so this strays from the tree that set it.
 test "near par, a hint's last line is true of the player's score" (
@@ -97,7 +87,7 @@ test "near par, a hint's last line is true of the player's score" (
   var game = Game.new(puzzle)
   game.move_to(puzzle.answer)
   for step in steps {
-    game.move_to(after_step(game.bench, step) catch _ { continue })
+    game.move_to(moves.make(step.move_on(game.bench), game.bench) catch _ { continue })
     hint = choose(game) else continue
     at_par = hint.column.changes(puzzle.answer.pieces).size
     often = if at_par <= 2 { ["once", "twice"][at_par - 1] } else { "{at_par} times" }

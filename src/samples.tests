@@ -2,6 +2,7 @@
 import random
 import ./benches { Bench }
 import ./drawers { Column, Drawer, Fossil }
+import ./moves { Move }
 import ./puzzles { Puzzle }
 import ./trees { Tree }
 
@@ -76,4 +77,16 @@ pub fn bench_of(tree: Tree) -> Bench {
   }
 
   bench
+}
+
+// A move that a test can generate, since it picks its limbs by their places on the bench.
+pub type Step = join(u8, u8) | regraft(u8, u8) | cut(u8)
+
+pub fn Step.move_on(self, bench: Bench) -> Move {
+  limbs = bench.limbs()
+  match self {
+    :join(a, b) => :join(limbs[a % limbs.size], limbs[b % limbs.size])
+    :regraft(a, b) => :regraft(limbs[a % limbs.size], limbs[b % limbs.size])
+    :cut(a) => :cut(limbs[a % limbs.size])
+  }
 }
