@@ -13,8 +13,8 @@ fn Regraft.rank(self) -> (Int, Int) { (@saving, -@score) }
 
 pub type Advice = root(saving: Int) | move(Regraft) | stay
 
-// The drawer is in order of age.
-const oldest: Tree = :tip(0)
+// The fossil to root on. The drawer is in order of age.
+pub const oldest: Tree = :tip(0)
 
 // The fossils are in one tree, and the oldest of them doesn't branch off first.
 pub fn may_run_backwards(game: Game) -> Bool {

@@ -1,4 +1,4 @@
-// Chooses the trait that a hint names.
+// Chooses the trait that a hint names, and what it can truly say of it.
 import ./drawers { Column, column_minimum, drawer_minimum }
 import ./games { Game }
 import ./parsimony { minimum }
@@ -6,8 +6,15 @@ import ./parsimony { minimum }
 // `count` is how often the trait changes on the bench, and `par_count` in the tree that set par.
 pub data Hint { column: Column, count: Int, gains: Int, par_count: Int }
 
-// Prefers a trait that's above its share of par, since some may evolve twice in any good tree. Then
-// it prefers one that's gained twice to one that's lost, and then the one with most to save.
+fn Hint.changes_less_at_par(self) -> Bool { @par_count < @count }
+
+// A trait that's above its share of par is better, since some may evolve twice in any good tree.
+// Then one that's gained twice is better than one that's lost, and then the one with most to save.
+fn Hint.rank(self) -> (Bool, Bool, Int) {
+  (@changes_less_at_par(), @gains >= 2, @count - @par_count)
+}
+
+// The first of several equals is kept.
 pub fn choose(game: Game) -> Hint? {
   claim (result is none)
     == every column in game.puzzle.drawer.columns { column_minimum(column, game.bench.pieces) < 2 }
@@ -25,25 +32,44 @@ pub fn choose(game: Game) -> Hint? {
     over_par_somewhere(game)
   }
 
-  var best: Hint? = none, best_rank = (false, false, 0)
+  var best: Hint? = none
   for at, column in game.puzzle.drawer.columns {
-    invariant best_rank.0 == (best is some(hint) and hint.par_count < hint.count)
     invariant every earlier in game.puzzle.drawer.columns[..at] {
-      if is_over_its_share(earlier, game) { best_rank.0 }
+      if is_over_its_share(earlier, game) { best is some(kept) and kept.changes_less_at_par() }
     }
 
     changes = column.changes(game.bench.pieces)
     if changes.size < 2 { continue }
-    par_count = column.changes(game.puzzle.answer.pieces).size
-    gains = changes.count(change => change.is_gain)
-    rank = (changes.size > par_count, gains >= 2, changes.size - par_count)
-    if best is none or rank > best_rank {
-      best = Hint { column, count: changes.size, gains, par_count }
-      best_rank = rank
+    found = Hint {
+      column,
+      count: changes.size,
+      gains: changes.count(change => change.is_gain),
+      par_count: column.changes(game.puzzle.answer.pieces).size,
     }
+
+    if best is some(kept) and kept.rank() >= found.rank() { continue }
+    best = found
   }
 
   best
+}
+
+// How the player's trees compare with the tree that set par.
+pub type Verdict =
+  | may_be_no_mistake  // The trait changes at least as often there.
+  | can_do_better      // It changes less often there, and that tree has the lower score.
+  | no_lower_score     // It changes less often there, but the player has won.
+  | too_soon_to_tell   // It changes less often there, but unfinished trees are at par or under.
+
+// The tree at par may pay for this trait with others, so only the scores say which is better.
+pub fn Hint.verdict(self, game: Game) -> Verdict {
+  claim (result == :can_do_better)
+    == (@par_count < @count
+      and drawer_minimum(game.puzzle.drawer, game.bench.pieces) > game.puzzle.par)
+
+  if not @changes_less_at_par() { return :may_be_no_mistake }
+  if game.score() > game.puzzle.par { return :can_do_better }
+  if game.standing().is_win() { :no_lower_score } else { :too_soon_to_tell }
 }
 
 // The trait changes often enough for a hint, and more often than in the tree that set par.

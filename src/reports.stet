@@ -7,7 +7,7 @@ import ./commands { Mistake, Verb }
 import ./drawers { Column, Drawer, drawer_minimum }
 import ./games { Game }
 import ./ghosts
-import ./hints
+import ./hints { Verdict }
 import ./labels
 import ./parsimony { Mark }
 
@@ -60,11 +60,14 @@ pub fn way_onward(game: Game) -> Text {
   }
 }
 
+fn root_on_oldest(bench: Bench) -> Text { "root {labels.short_name(bench, advice.oldest)}" }
+
 pub fn after_move(game: Game) -> List<Text> {
   var lines = charts.draw(game.puzzle.drawer, game.bench) + [standing(game)]
   if not game.standing().is_win() { return lines }
   if advice.may_run_backwards(game) {
-    lines.push("This story may run backwards. Try \"root A\", and then \"time\".")
+    command = root_on_oldest(game.bench)
+    lines.push("This story may run backwards. Try \"{command}\", and then \"time\".")
   }
 
   lines + [way_onward(game)]
@@ -141,7 +144,7 @@ fn suggestion(command: Str, saving: Int) -> Text {
 
 fn advice_line(bench: Bench, chosen: Advice) -> Text {
   match chosen {
-    :root(saving) => suggestion("root A", saving)
+    :root(saving) => suggestion(root_on_oldest(bench), saving)
     :move(regraft) => {
       limb = labels.short_name(bench, regraft.limb)
       target = labels.short_name(bench, regraft.target)
@@ -173,6 +176,18 @@ fn times(count: Int) -> Text {
   }
 }
 
+fn verdict_line(verdict: Verdict, par_count: Int) -> Text {
+  claim result.starts_with("You can do better") == (verdict == :can_do_better)
+
+  at_par = "a tree at par in which it changes {times(par_count)}"
+  match verdict {
+    :may_be_no_mistake => "That may be no mistake: there's {at_par}."
+    :can_do_better => "You can do better: there's {at_par}."
+    :no_lower_score => "There's {at_par}, but its score is no lower."
+    :too_soon_to_tell => "There's {at_par}."
+  }
+}
+
 pub fn hint(game: Game) -> List<Text> {
   // It only promises better if a tree of all the fossils has fewer changes than the player has.
   claim if result.last() is some(line) and line.starts_with("You can do better") {
@@ -193,23 +208,12 @@ pub fn hint(game: Game) -> List<Text> {
   }
 
   chosen = hints.choose(game) else return ["No trait evolves twice.", standing(game)]
-  at_par = "a tree at par in which it changes {times(chosen.par_count)}"
-
-  // The tree at par may pay for this trait with others, so only the scores say which is better.
-  verdict = if chosen.par_count >= chosen.count {
-    "That may be no mistake: there's {at_par}."
-  } else if game.score() > game.puzzle.par {
-    "You can do better: there's {at_par}."
-  } else if game.standing().is_win() {
-    "There's {at_par}, but its score is no lower."
-  } else {
-    "There's {at_par}."
-  }
-
   verb = if chosen.gains == chosen.count { "evolve" } else { "change" }
   name = quoted(chosen.column.kind.title)
   opening: List<Text> = ["Your tree makes {name} {verb} {times(chosen.count)}:"]
-  opening + change_lines(game, chosen.column) + [verdict]
+  opening
+    + change_lines(game, chosen.column)
+    + [verdict_line(chosen.verdict(game), chosen.par_count)]
 }
 
 pub fn answer(game: Game) -> List<Text> {
