@@ -8,8 +8,8 @@ test "commas count as spaces, a bracket needs none, and one semicolon may end th
 }
 
 test "any other semicolon spoils the form" {
-  expect is_one_tree(words_of(each("A;", "(A B);")))
-  expect not is_one_tree(words_of(each(";", "A;;", "(A B); ;", ";(A B)", "(A; B)", "(A ;)")))
+  expect outline_of(words_of(each("A;", "(A B);"))) is not none
+  expect outline_of(words_of(each(";", "A;;", "(A B); ;", ";(A B)", "(A; B)", "(A ;)"))) is none
 }
 
 // Every way to write a tree in this many words. A tree is a fossil, or two trees in brackets.
@@ -25,23 +25,22 @@ fn trees_of_size(size: Int) -> List<Text> {
 }
 
 test "of all the lines of up to ten words, just the trees are taken for trees" {
-  var lines: List<List<Text>> = [[]]
+  var lines: List<List<Str>> = [[]]
   for size in 0..=10 {
     if size > 0 {
-      lines = lines.flat_map(line => ["(", ")", "A"].map(word => line + ["{word}"]))
+      lines = lines.flat_map(line => ["(", ")", "A"].map(word => line + [word]))
     }
 
-    taken = lines.filter(line => is_one_tree(line)).map(line => line.join(" "))
+    taken = lines.filter(line => outline_of(line) is not none).map(line => line.join(" "))
     expect taken.sorted() == trees_of_size(size).sorted()
   }
 }
 
 test "each pair of brackets becomes a fork, with its sides as they were written" {
-  expect tree_of([:fossil(2)]) == :tip(2)
-  expect tree_of([:open, :fossil(0), :open, :fossil(2), :fossil(1), :close, :close])
-    == :fork(:tip(0), pair(2, 1))
-  expect tree_of([:open, :open, :fossil(2), :fossil(1), :close, :fossil(0), :close])
-    == :fork(pair(2, 1), :tip(0))
+  drawer = samples.small_drawer()
+  expect read_tree("C", drawer) == :tip(2)
+  expect read_tree("(A (C B))", drawer) == :fork(:tip(0), pair(2, 1))
+  expect read_tree("((C B) A)", drawer) == :fork(pair(2, 1), :tip(0))
 }
 
 test "a winning tree is typed in one line, and taken back by one undo" {

@@ -1,7 +1,7 @@
 // Reads a line that the player typed.
 import unicode
 import ./benches { Bench }
-import ./brackets { Token }
+import ./brackets { Fault }
 import ./drawers { Drawer }
 import ./labels
 import ./moves { Move }
@@ -52,12 +52,16 @@ pub type Mistake =
 pub fn parse(line: Str, drawer: Drawer, bench: Bench) -> Command? {
   claim if succeeds and result is some(:move(move)) { moves.fits_drawer(move, drawer.fossils.size) }
 
-  words = words_of(line)
-  first = try words.first()
+  (first, rest) = split_verb(unicode.trim(line))
+  if first.is_empty() { return none }
   verb = Verb.from_name(first.lower_ascii()) else fail Mistake.unknown_verb(first)
-  match (verb, words[1..]) {
+  if verb == :build {
+    tree = brackets.read_tree(rest, drawer) catch fault { fail mistake_of(fault, drawer, bench) }
+    return :move(:build(tree))
+  }
+
+  match (verb, unicode.words(rest)) {
     (:join, [a, b]) => :move(:join(limb(a, drawer, bench), limb(b, drawer, bench)))
-    (:build, _) => :move(:build(written_tree(words[1..].join(" "), drawer, bench)))
     (:move, [a, b]) => :move(:regraft(limb(a, drawer, bench), limb(b, drawer, bench)))
     (:move, [a, word, b]) if word.equals_no_case_ascii("to") =>
       :move(:regraft(limb(a, drawer, bench), limb(b, drawer, bench)))
@@ -79,16 +83,21 @@ pub fn parse(line: Str, drawer: Drawer, bench: Bench) -> Command? {
   }
 }
 
-// Any of Unicode's white space separates words, and `build` also ends at an opening bracket.
-fn words_of(line: Str) -> List<Str> {
-  var words = unicode.words(line)
-  first = words.first() else return words
-  if first.cut('(') is (verb, some(_)) and verb.equals_no_case_ascii(Verb.build.name) {
-    words[0] = first[verb.size..]
-    words.insert(0, verb)
-  }
+// Returns the first word, and all that follows it. A word ends at any of Unicode's white space, and
+// `build` also ends at an opening bracket.
+fn split_verb(line: Str) -> (Str, Str) {
+  (word, _) = unicode.split_prefix_where(line, c => not c.is_space())
+  (before_bracket, _) = word.cut('(')
+  verb = if before_bracket.equals_no_case_ascii(Verb.build.name) { before_bracket } else { word }
+  (verb, line[verb.size..])
+}
 
-  words
+fn mistake_of(fault: Fault, drawer: Drawer, bench: Bench) -> Mistake {
+  match fault {
+    :wrong_form => :wrong_words(:build)
+    :unknown_fossil(word) => :unknown_fossil(word)
+    :repeated_fossil(named) => :repeated_fossil(labels.describe(drawer, bench, :tip(named)))
+  }
 }
 
 fn limb(word: Str, drawer: Drawer, bench: Bench) -> Tree {
@@ -97,43 +106,6 @@ fn limb(word: Str, drawer: Drawer, bench: Bench) -> Tree {
 
 fn fossil(word: Str, drawer: Drawer) -> Int {
   labels.find_fossil(drawer, word) else fail Mistake.unknown_fossil(word)
-}
-
-fn token(word: Str, drawer: Drawer) -> Token {
-  match word {
-    "(" => :open
-    ")" => :close
-    else => :fossil(fossil(word, drawer))
-  }
-}
-
-fn written_tree(text: Str, drawer: Drawer, bench: Bench) -> Tree {
-  claim if succeeds { trees.fits_drawer(result, drawer.fossils.size) }
-
-  // Written out again, the tree is just what was typed, bracket for bracket and fossil for fossil.
-  claim if succeeds {
-    brackets.written(result).size == brackets.words_of(text).size
-      and every at, word in brackets.words_of(text) {
-        match brackets.written(result)[at] {
-          :open => word == "("
-          :close => word == ")"
-          :fossil(named) => labels.find_fossil(drawer, word) == named
-        }
-      }
-  }
-
-  words = brackets.words_of(text)
-  if not brackets.is_one_tree(words) { fail Mistake.wrong_words(:build) }
-  tokens = words.map(word => token(word, drawer))
-
-  // Repeats are refused before the tree is made, since only they could make it very deep.
-  for at, next in tokens {
-    if next is :fossil(named) and tokens[..at].has(next) {
-      fail Mistake.repeated_fossil(labels.describe(drawer, bench, :tip(named)))
-    }
-  }
-
-  brackets.tree_of(tokens)
 }
 
 fn level(word: Str) -> Level? { Level.numbered(try word.to_int()) }

@@ -27,6 +27,10 @@ expect_text 'Type "build (A (B ...))" to write out a whole tree'
 expect_text 'no fossil "Zed"'
 expect_text 'named B Bathysaurus more than once'
 
+# So does one whose form goes wrong only at its last bracket, once all the rest has been read.
+{ printf 'build '; repeated '(A '; printf 'B'; repeated ')'; echo ')'; } | "$PROGRAM" --seed 0 > out
+expect_text 'Type "build (A (B ...))" to write out a whole tree'
+
 # So does one with no space after `build`, and a winning tree with a million no-break spaces in it.
 {
   printf 'build'; repeated '(A,'; printf 'Zed'; repeated ')'; echo
