@@ -10,8 +10,8 @@ None.
 3. Every fossil appears exactly once, whatever I join, build, move, cut, root or undo.
 4. Any tree of all the fossils that meets or beats par wins, and nothing else does.
 5. Every drawer can be won.
-6. A hint only names a trait that my tree makes evolve at least twice, and I get one if there is one.
-   When I'm over par, it names one that changes less often in a tree at par.
+6. A hint only names a trait that my tree makes evolve at least twice, and I get one if there is
+   one. When I'm over par, it names one that changes less often in a tree at par.
 7. A hint tells me that I can do better only when a tree of all the fossils has fewer changes than I
    have now.
 8. A join, move or cut puts the limb where I asked, and disturbs nothing else.
@@ -41,15 +41,16 @@ None.
 - Where several histories are equally cheap, one is shown: the root lacks the trait if it can, and
   each change comes as late as it can.
 - A change is dated by the oldest fossil on its limb.
-- Forks are numbered down the page, afresh after each move. The side with the oldest fossil is on top.
-  The tree that `answer` shows has no numbers, since its forks aren't yours to move.
+- Forks are numbered down the page, afresh after each move. The side with the oldest fossil is on
+  top. The tree that `answer` shows has no numbers, since its forks aren't yours to move.
 
 **Typing**
 - Commands may be in either case, any start of a fossil's name will do, and `move X to Y` is a move.
 - Only a line feed ends a line. A line of nothing but spaces gets no reply.
 - The word `build` needs a space or `(` after it, so `buildA`, `build,(A B)` and `build)` are no
   commands. Nor is any other command's word that runs into a bracket, as in `join(A B)`.
-- In a `build`, fork numbers name nothing, and any semicolon but one at the end makes the form wrong.
+- In a `build`, fork numbers name nothing, and any semicolon but one at the end makes the form
+  wrong.
 - `build` reports one fault, however long the line: a wrong form, or else the first word that names
   no fossil, or else the first fossil to be named a second time, as in
   `You've named C Calovolans more than once.`
@@ -64,8 +65,8 @@ None.
   `tree`, `changes` and `hint` don't repeat it.
 
 **Hints**
-- A trait that's gained and then lost evolves twice. A hint says "change" in place of "evolve" if any
-  of the changes is a loss.
+- A trait that's gained and then lost evolves twice. A hint says "change" in place of "evolve" if
+  any of the changes is a loss.
 - A hint prefers a trait that changes more often than in the tree that set par, even if it's only
   lost. After that, it prefers one that's gained twice.
 - A hint's last line says how often the trait changes at par. If that's no less often, it says "That
@@ -79,7 +80,8 @@ None.
 - `time` gives par's ghost time and advice only once the fossils are in one tree, winning or not.
   The advice is `root A` if A doesn't branch off first, even if some move would save more.
 - Between moves that save the same time, the advice goes to the lower score, then to the X nearest
-  the top of the drawing, then likewise Y. It says "adds no change" of one that lowers the score too.
+  the top of the drawing, then likewise Y. It says "adds no change" of one that lowers the score
+  too.
 
 **Going on and leaving**
 - Play goes on after a win. `new` takes a fresh seed. Neither it nor `next` asks first.
