@@ -10,15 +10,15 @@ pub type Reply = say(List<Text>) | leave
 
 pub fn respond(edit game: Game, line: Str) -> Reply {
   // A blank line or a mistake neither changes the game nor ends it.
-  claim if not (commands.parse(line, (old game).puzzle.drawer, (old game).bench) returns some(_)) {
+  spec drawer = old game.puzzle.drawer
+  spec bench = old game.bench
+  claim if not (commands.parse(line, drawer, bench) returns some(_)) {
     game == old game and result is :say(_)
   }
 
   // Nor does a move that's refused.
-  claim if commands.parse(line, (old game).puzzle.drawer, (old game).bench) returns some(
-    :move(move)
-  ) {
-    if moves.outcome(move, (old game).bench) is none { game == old game and result is :say(_) }
+  claim if commands.parse(line, drawer, bench) returns some(:move(move)) {
+    if moves.outcome(move, bench) is none { game == old game and result is :say(_) }
   }
 
   {
